@@ -1,0 +1,45 @@
+// Whole pesos, percentages, and the two ways that an amount is divided.
+
+import decimal
+
+pub type Pesos = Int where it >= 0, "can't be negative"
+
+// A number of percent, so 12.5 is an eighth.
+pub type Percent = Decimal(6)
+pub type Share = Percent where 0 < it <= 100, "must be above 0 and at most 100"
+
+// The `units` of 100%.
+pub const whole = 100_000_000
+
+// Returns `amount * part / total`, rounded down.
+pub fn portion(amount: Pesos, part: Int, total: Int) -> Pesos {
+  require 0 <= part <= total and total > 0
+  claim result * total <= amount * part < (result + 1) * total
+  claim result <= amount
+
+  amount.mul_div(part, total, :floor) else never
+}
+
+// Divides an amount in proportion to the weights, and loses no peso. The pesos that rounding leaves
+// over go to the parts that lost the most by it, and on a tie to the earlier one.
+pub fn apportion(amount: Pesos, weights: [Int]) -> List<Int> {
+  spec total = weights.sum()
+
+  proved require every weight in weights { weight >= 0 }
+  proved require amount == 0 or total > 0
+  claim result.size == weights.size and result.sum() == amount
+  claim every part in result { part >= 0 }
+  claim if amount <= total {
+    every i in 0..weights.size { result[i] <= weights[i] }
+  }
+
+  // Each part is less than a peso from its exact share.
+  claim if total > 0 {
+    every i in 0..weights.size {
+      (result[i] - 1) * total < amount * weights[i] < (result[i] + 1) * total
+    }
+  }
+
+  if amount == 0 { return List.filled(weights.size, 0) }
+  decimal.split_by_weights(amount, weights) else panic("some weight is positive")
+}
