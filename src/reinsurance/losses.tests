@@ -1,6 +1,4 @@
-fn house(id: Name, loss: Pesos) -> Building {
-  Building { id, region: :maule, occupancy: :residential, loss }
-}
+import ./samples { house }
 
 test "the losses are added up" {
   expect Losses([house("a", 5), house("b", 0), house("c", 7)]).total == 12

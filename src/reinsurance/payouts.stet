@@ -1,0 +1,50 @@
+// What one layer pays for an earthquake, party by party. A quota share counts as one layer.
+
+import ./money { Pesos, Share, whole }
+import ./names { Name }
+import ./placement { Line, Placement, placed_units, share_out }
+
+pub data Payment { reinsurer: Name, share: Share, recovery: Pesos }
+
+pub type Payout {
+  pub readonly loss: Pesos,  // What the whole layer bears, within its limits.
+  pub readonly recovery: Pesos,
+  pub readonly unplaced: Pesos,
+  pub readonly payments: List<Payment>,
+}
+  claim @recovery + @unplaced == @loss
+  claim @recovery == @payments.sum(payment => payment.recovery)
+
+// The reinsurers on these lines pay their shares of the layer's loss, and nobody pays the rest.
+pub spec fn Payout.is_shared_by(self, lines: [Line]) -> Bool {
+  @recovery * whole <= @loss * placed_units(lines) < (@recovery + 1) * whole
+    and @payments.size == lines.size
+    and every i in 0..lines.size {
+      @payments[i].reinsurer == lines[i].reinsurer
+        and (@payments[i].recovery - 1) * whole < @loss * lines[i].share.units
+    }
+}
+
+pub fn Payout.new(loss: Pesos, placement: Placement) -> Payout {
+  claim result.loss == loss and result.is_shared_by(placement)
+
+  recoveries = share_out(loss, placement)
+  payments = List.filled_by(placement.size, i => Payment {
+    reinsurer: placement[i].reinsurer,
+    share: placement[i].share,
+    recovery: recoveries[i],
+  })
+
+  recovery = recoveries.sum()
+  Payout { loss, recovery, unplaced: loss - recovery, payments }
+}
+
+// What a contract's layers pay, and which buildings they pay it for.
+pub data Response { layers: List<Payout>, by_building: List<Int> }
+
+// The buildings are credited with just what the layers pay, and none with more than its loss.
+pub spec fn Response.fits(self, losses: [Int]) -> Bool {
+  @by_building.sum() == @layers.sum(layer => layer.recovery)
+    and @by_building.size == losses.size
+    and every i in 0..losses.size { 0 <= @by_building[i] <= losses[i] }
+}

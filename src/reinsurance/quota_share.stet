@@ -1,0 +1,28 @@
+// A quota share, which takes a percentage of every loss.
+
+import ./money { Pesos, Share, apportion, portion, whole }
+import ./payouts { Payout, Response }
+import ./placement { Placement }
+
+pub data QuotaShare {
+  cession: Share,
+  event_limit: Pesos? = none,  // The most that's ceded for one earthquake.
+  placement: Placement,
+}
+
+// The payout is the cession of `total`, rounded down, or the event limit if that's less.
+pub spec fn QuotaShare.owes(self, total: Int, payout: Payout) -> Bool {
+  ceded = total * @cession.units / whole
+  payout.loss == min(ceded, @event_limit else ceded) and payout.is_shared_by(@placement)
+}
+
+pub fn QuotaShare.respond(self, losses: [Int]) -> Response {
+  proved require every loss in losses { loss >= 0 }
+  claim result.fits(losses)
+  claim result.layers.size == 1 and @owes(losses.sum(), result.layers[0])
+
+  ceded = portion(losses.sum(), @cession.units, whole)
+  payout = Payout(min(ceded, @event_limit else ceded), @placement)
+  by_building = apportion(payout.recovery, losses)
+  Response { layers: [payout], by_building }
+}

@@ -1,0 +1,12 @@
+// Short ways to write the tests' inputs.
+
+import ./losses { Building, Region }
+import ./money { Pesos, Share }
+import ./names { Name }
+import ./placement { Line, Placement }
+
+pub fn house(id: Name, loss: Pesos, region: Region = :maule) -> Building {
+  Building { id, region, occupancy: :residential, loss }
+}
+
+pub fn placed_with(reinsurer: Name, share: Share = 100) -> Placement { [Line { reinsurer, share }] }
