@@ -1,0 +1,77 @@
+// A contract, and the ordered set of them that an insurer has bought.
+
+import ./losses { Building }
+import ./money { Pesos }
+import ./names { Name, repeated_name }
+import ./payouts { Payout, Response }
+import ./quota_share { QuotaShare }
+import ./scope { Scope }
+
+pub type Cover = quota_share(QuotaShare)
+
+pub data Contract { name: Name, scope: Scope = Scope {}, cover: Cover }
+
+// The contracts, in the order that they apply.
+pub data Program { contracts: List<Contract> }
+  where repeated_name(contracts, contract => contract.name) is none, "two contracts have one name"
+
+pub data Outcome {
+  contract: Name,
+  subject_loss: Pesos,  // What earlier contracts left of the losses within this one's scope.
+  recovery: Pesos,
+  layers: List<Payout>,
+}
+
+// The payouts are what the cover's terms call for, given each building's loss.
+pub spec fn Cover.owes(self, losses: [Int], payouts: [Payout]) -> Bool {
+  match self {
+    :quota_share(terms) => payouts.size == 1 and terms.owes(losses.sum(), payouts[0])
+  }
+}
+
+// Whatever the losses were, no layer is past its limit, and each is shared as it was placed.
+pub spec fn Cover.allows(self, payouts: [Payout]) -> Bool {
+  match self {
+    :quota_share(terms) => payouts.size == 1
+      and (if terms.event_limit is some(limit) { payouts[0].loss <= limit })
+      and payouts[0].is_shared_by(terms.placement)
+  }
+}
+
+fn Cover.respond(self, losses: [Int]) -> Response {
+  proved require every loss in losses { loss >= 0 }
+  claim result.fits(losses) and @owes(losses, result.layers) and @allows(result.layers)
+
+  match self {
+    :quota_share(terms) => terms.respond(losses)
+  }
+}
+
+// Each building's loss as this contract sees it, which is nothing if it's out of scope.
+pub fn Contract.subject_losses(self, buildings: [Building], left: [Int]) -> List<Int> {
+  proved require left.size == buildings.size
+  claim result.size == left.size
+  claim every i in 0..left.size {
+    result[i] == if @scope.covers(buildings[i]) { left[i] } else { 0 }
+  }
+
+  List.filled_by(left.size, i => if @scope.covers(buildings[i]) { left[i] } else { 0 })
+}
+
+// Takes what this contract pays out of `left`, which is what remains of each building's loss.
+pub fn Contract.apply(self, buildings: [Building], edit left: List<Int>) -> Outcome {
+  proved require left.size == buildings.size and every loss in left { loss >= 0 }
+  claim left.size == buildings.size and every i in 0..left.size { 0 <= left[i] <= (old left)[i] }
+  claim every i in 0..left.size { @scope.covers(buildings[i]) or left[i] == (old left)[i] }
+  claim left.sum() + result.recovery == (old left).sum()
+  claim result.recovery == result.layers.sum(layer => layer.recovery)
+  claim result.subject_loss <= (old left).sum()
+  claim @cover.owes(@subject_losses(buildings, old left), result.layers)
+  claim @cover.allows(result.layers)
+
+  losses = @subject_losses(buildings, left)
+  Response { layers, by_building } = @cover.respond(losses)
+  for i, recovery in by_building { left[i] -= recovery }
+
+  Outcome { contract: @name, subject_loss: losses.sum(), recovery: by_building.sum(), layers }
+}

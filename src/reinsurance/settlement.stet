@@ -1,0 +1,57 @@
+// Passes one earthquake's losses through a program of contracts. This is the library's entry point.
+
+import ./contracts { Outcome, Program }
+import ./losses { Losses }
+import ./money { Pesos }
+
+pub data Settlement {
+  loss: Pesos,
+  recovery: Pesos,
+  retained: Pesos,
+  contracts: List<Outcome>,         // In the program's order.
+  retained_by_building: List<Int>,  // In the order of the losses.
+}
+
+pub fn settle(losses: Losses, program: Program) -> Settlement {
+  spec buildings = losses.buildings
+
+  // Recoveries and the retained loss add up to the original loss, however they're itemized.
+  claim result.loss == buildings.sum(building => building.loss)
+  claim result.recovery + result.retained == result.loss
+  claim result.recovery == result.contracts.sum(outcome => outcome.recovery)
+  claim result.retained == result.retained_by_building.sum()
+  claim every outcome in result.contracts {
+    outcome.recovery == outcome.layers.sum(layer => layer.recovery)
+  }
+
+  // Each contract keeps to its limits and its placement, and sees no peso that's been recovered.
+  claim result.contracts.size == program.contracts.size
+  claim every k, outcome in result.contracts { program.contracts[k].cover.allows(outcome.layers) }
+  claim every k, outcome in result.contracts {
+    outcome.subject_loss + result.contracts[..k].sum(earlier => earlier.recovery) <= result.loss
+  }
+
+  // No building recovers more than it lost, and one that no contract covers recovers nothing.
+  claim result.retained_by_building.size == buildings.size
+  claim every i in 0..buildings.size { 0 <= result.retained_by_building[i] <= buildings[i].loss }
+  claim every i in 0..buildings.size {
+    result.retained_by_building[i] == buildings[i].loss
+      or any contract in program.contracts { contract.scope.covers(buildings[i]) }
+  }
+
+  var left = losses.buildings.map(building => Int(building.loss)), outcomes = List<Outcome>()
+  for at, contract in program.contracts {
+    invariant left.sum() + outcomes.sum(outcome => outcome.recovery) == losses.total
+    invariant outcomes.size == at
+
+    outcomes.push(contract.apply(losses.buildings, edit left))
+  }
+
+  Settlement {
+    loss: losses.total,
+    recovery: outcomes.sum(outcome => outcome.recovery),
+    retained: left.sum(),
+    contracts: outcomes,
+    retained_by_building: left,
+  }
+}

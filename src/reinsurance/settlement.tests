@@ -1,0 +1,36 @@
+import ./contracts { Contract }
+import ./losses { Region }
+import ./money { Share }
+import ./names { Name }
+import ./quota_share { QuotaShare }
+import ./samples { house, placed_with }
+import ./scope { Scope }
+
+fn quota(name: Name, cession: Share, scope: Scope = Scope {}) -> Contract {
+  Contract { name, scope, cover: :quota_share(QuotaShare { cession, placement: placed_with("A") }) }
+}
+
+test "with no contracts, the insurer keeps everything" {
+  settlement = settle(Losses([house("a", 70)]), Program { contracts: [] })
+  expect (settlement.loss, settlement.recovery, settlement.retained) == (70, 0, 70)
+}
+
+test "with no losses, nothing is paid" {
+  expect settle(Losses([]), Program { contracts: [quota("all", 100)] }).recovery == 0
+}
+
+test "each contract applies to what the earlier ones left" {
+  program = Program { contracts: [quota("first", 50), quota("second", 50)] }
+  settlement = settle(Losses([house("a", 1000)]), program)
+  expect settlement.contracts.map(outcome => outcome.subject_loss) == [1000, 500]
+  expect settlement.contracts.map(outcome => outcome.recovery) == [500, 250]
+  expect settlement.retained == 250
+}
+
+test "a contract leaves the buildings outside its scope alone" {
+  losses = Losses([house("a", 100, :maule), house("b", 200, :biobio)])
+  south = Scope { regions: Set.of([Region.biobio]) }
+  settlement = settle(losses, Program { contracts: [quota("south", 75, south)] })
+  expect settlement.contracts[0].subject_loss == 200
+  expect settlement.retained_by_building == [100, 50]
+}
