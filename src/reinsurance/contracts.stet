@@ -1,5 +1,7 @@
 // A contract, and the ordered set of them that an insurer has bought.
 
+import ./excess
+import ./layers { Tower }
 import ./losses { Building }
 import ./money { Pesos }
 import ./names { Name, repeated_name }
@@ -7,7 +9,9 @@ import ./payouts { Payout, Response }
 import ./quota_share { QuotaShare }
 import ./scope { Scope }
 
-pub type Cover = quota_share(QuotaShare)
+pub type Cover =
+  | quota_share(QuotaShare)  // A percentage of the loss.
+  | per_risk(Tower)          // Each building's loss above a threshold.
 
 pub data Contract { name: Name, scope: Scope = Scope {}, cover: Cover }
 
@@ -26,6 +30,9 @@ pub data Outcome {
 pub spec fn Cover.owes(self, losses: [Int], payouts: [Payout]) -> Bool {
   match self {
     :quota_share(terms) => payouts.size == 1 and terms.owes(losses.sum(), payouts[0])
+    :per_risk(tower) => payouts.size == tower.size and every k, layer in tower {
+      layer.owes(excess.per_risk_demand(layer, losses), payouts[k])
+    }
   }
 }
 
@@ -35,6 +42,8 @@ pub spec fn Cover.allows(self, payouts: [Payout]) -> Bool {
     :quota_share(terms) => payouts.size == 1
       and (if terms.event_limit is some(limit) { payouts[0].loss <= limit })
       and payouts[0].is_shared_by(terms.placement)
+    :per_risk(tower) => payouts.size == tower.size
+      and every k, layer in tower { layer.allows(payouts[k]) }
   }
 }
 
@@ -44,6 +53,7 @@ fn Cover.respond(self, losses: [Int]) -> Response {
 
   match self {
     :quota_share(terms) => terms.respond(losses)
+    :per_risk(tower) => excess.per_risk(tower, losses)
   }
 }
 

@@ -3,7 +3,7 @@ import ./losses { Region }
 import ./money { Share }
 import ./names { Name }
 import ./quota_share { QuotaShare }
-import ./samples { house, placed_with }
+import ./samples { house, layer, placed_with }
 import ./scope { Scope }
 
 fn quota(name: Name, cession: Share, scope: Scope = Scope {}) -> Contract {
@@ -33,4 +33,11 @@ test "a contract leaves the buildings outside its scope alone" {
   settlement = settle(losses, Program { contracts: [quota("south", 75, south)] })
   expect settlement.contracts[0].subject_loss == 200
   expect settlement.retained_by_building == [100, 50]
+}
+
+test "the order of the contracts changes who pays" {
+  losses = Losses([house("a", 1000)])
+  risk = Contract { name: "risk", cover: :per_risk([layer(500, attachment: 400)]) }
+  expect settle(losses, Program { contracts: [risk, quota("half", 50)] }).retained == 250
+  expect settle(losses, Program { contracts: [quota("half", 50), risk] }).retained == 400
 }

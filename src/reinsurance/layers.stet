@@ -1,0 +1,52 @@
+// A layer of excess-of-loss cover, and a tower of them.
+
+import ./money { Pesos }
+import ./payouts { Payout }
+import ./placement { Placement }
+
+pub type Limit = Pesos where it > 0, "must be above 0"
+
+// Covers up to `limit` pesos of a loss, above the first `attachment`. Every amount is for the whole
+// layer, however much of it was placed.
+pub data Layer {
+  attachment: Pesos,
+  limit: Limit,
+  event_limit: Pesos? = none,  // The most that it bears for all of one earthquake's buildings.
+  placement: Placement,
+}
+
+// A tower's layers all see the same loss, so two that overlapped would pay for the same pesos.
+pub type Tower = List<Layer>
+  where every i in 1..it.size { it[i].attachment - it[i - 1].attachment >= it[i - 1].limit },
+    "each layer must attach at or above the top of the one before it"
+
+// The part of one loss that falls in this layer.
+pub fn Layer.slice(self, loss: Pesos) -> Pesos {
+  claim result == min(loss, @attachment + @limit) - min(loss, @attachment)
+
+  min(max(loss - @attachment, 0), @limit)
+}
+
+// The layer is within its limits, and is shared as it was placed.
+pub spec fn Layer.allows(self, payout: Payout) -> Bool {
+  (if @event_limit is some(limit) { payout.loss <= limit }) and payout.is_shared_by(@placement)
+}
+
+// The layer bears all of `demand`, or else as much as a limit lets it.
+pub spec fn Layer.owes(self, demand: Int, payout: Payout) -> Bool {
+  @allows(payout)
+    and payout.loss <= demand
+    and (payout.loss == demand or @event_limit == payout.loss)
+}
+
+// `demand` is the total of the earthquake's slices in this layer.
+pub fn Layer.pay(self, demand: Pesos) -> Payout {
+  claim @owes(demand, result)
+
+  Payout(min(demand, @event_limit else demand), @placement)
+}
+
+// How far up a loss the first `count` layers reach.
+pub spec fn top_of(tower: [Layer], count: Int) -> Int {
+  if 1 <= count <= tower.size { tower[count - 1].attachment + tower[count - 1].limit } else { 0 }
+}
