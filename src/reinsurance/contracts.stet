@@ -12,6 +12,7 @@ import ./scope { Scope }
 pub type Cover =
   | quota_share(QuotaShare)  // A percentage of the loss.
   | per_risk(Tower)          // Each building's loss above a threshold.
+  | catastrophe(Tower)       // A slice of the earthquake's total.
 
 pub data Contract { name: Name, scope: Scope = Scope {}, cover: Cover }
 
@@ -33,6 +34,9 @@ pub spec fn Cover.owes(self, losses: [Int], payouts: [Payout]) -> Bool {
     :per_risk(tower) => payouts.size == tower.size and every k, layer in tower {
       layer.owes(excess.per_risk_demand(layer, losses), payouts[k])
     }
+    :catastrophe(tower) => payouts.size == tower.size and every k, layer in tower {
+      layer.owes(excess.catastrophe_demand(layer, losses), payouts[k])
+    }
   }
 }
 
@@ -44,6 +48,8 @@ pub spec fn Cover.allows(self, payouts: [Payout]) -> Bool {
       and payouts[0].is_shared_by(terms.placement)
     :per_risk(tower) => payouts.size == tower.size
       and every k, layer in tower { layer.allows(payouts[k]) }
+    :catastrophe(tower) => payouts.size == tower.size
+      and every k, layer in tower { layer.allows(payouts[k]) and payouts[k].loss <= layer.limit }
   }
 }
 
@@ -54,6 +60,7 @@ fn Cover.respond(self, losses: [Int]) -> Response {
   match self {
     :quota_share(terms) => terms.respond(losses)
     :per_risk(tower) => excess.per_risk(tower, losses)
+    :catastrophe(tower) => excess.catastrophe(tower, losses)
   }
 }
 

@@ -28,3 +28,29 @@ pub fn per_risk(tower: Tower, losses: [Int]) -> Response {
 
   Response { layers, by_building }
 }
+
+// The buildings' losses meet the layer as one total.
+pub spec fn catastrophe_demand(layer: Layer, losses: [Int]) -> Int {
+  min(max(losses.sum() - layer.attachment, 0), layer.limit)
+}
+
+pub fn catastrophe(tower: Tower, losses: [Int]) -> Response {
+  proved require every loss in losses { loss >= 0 }
+  claim result.fits(losses) and result.layers.size == tower.size
+  claim every k, layer in tower {
+    layer.owes(catastrophe_demand(layer, losses), result.layers[k])
+  }
+
+  total = losses.sum()
+  var layers = List<Payout>()
+  for at, layer in tower {
+    invariant layers.size == at
+    invariant layers.sum(payout => payout.recovery) <= min(total, top_of(tower, at))
+
+    layers.push(layer.pay(layer.slice(total)))
+  }
+
+  // Apportioning each layer by itself could round a small building up past its loss.
+  by_building = apportion(layers.sum(payout => payout.recovery), losses)
+  Response { layers, by_building }
+}

@@ -41,3 +41,16 @@ test "the order of the contracts changes who pays" {
   expect settle(losses, Program { contracts: [risk, quota("half", 50)] }).retained == 250
   expect settle(losses, Program { contracts: [quota("half", 50), risk] }).retained == 400
 }
+
+test "a loss outside the scope doesn't help to reach a catastrophe layer" {
+  losses = Losses([house("a", 9000, :maule), house("b", 120, :biobio)])
+  scope = Scope { regions: Set.of([Region.biobio]) }
+  south = Contract { name: "south", scope, cover: :catastrophe([layer(500, attachment: 100)]) }
+  expect settle(losses, Program { contracts: [south] }).retained_by_building == [9000, 100]
+}
+
+test "a later contract sees what was unplaced in an earlier one" {
+  cover = Contract { name: "cat", cover: :catastrophe([layer(100, attachment: 0, placed: 60)]) }
+  settlement = settle(Losses([house("a", 100)]), Program { contracts: [cover, quota("half", 50)] })
+  expect settlement.contracts.map(outcome => outcome.recovery) == [60, 20]
+}
