@@ -1,3 +1,4 @@
+import ./annual { AnnualTerms }
 import ./samples { layer }
 
 test "a per-risk layer covers each building above its threshold" {
@@ -33,4 +34,11 @@ test "a catastrophe layer doesn't pick up what's unplaced in the one below" {
 test "two layers' spare pesos don't go to the same building" {
   tower = [layer(1, attachment: 0), layer(1, attachment: 1)]
   expect catastrophe(tower, [1, 1]).by_building == [1, 1]
+}
+
+test "one earthquake can use every reinstatement of a per-risk layer, but not a catastrophe's" {
+  annual = AnnualTerms { reinstatements: [0, 0], used: 0 }
+  tower = [Layer { ..layer(100, attachment: 0), annual }]
+  expect per_risk(tower, [500, 500, 500, 500]).by_building == [75, 75, 75, 75]
+  expect catastrophe(tower, [500, 500, 500, 500]).by_building == [25, 25, 25, 25]
 }

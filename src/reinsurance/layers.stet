@@ -1,5 +1,6 @@
 // A layer of excess-of-loss cover, and a tower of them.
 
+import ./annual { AnnualTerms }
 import ./money { Pesos }
 import ./payouts { Payout }
 import ./placement { Placement }
@@ -11,9 +12,14 @@ pub type Limit = Pesos where it > 0, "must be above 0"
 pub data Layer {
   attachment: Pesos,
   limit: Limit,
-  event_limit: Pesos? = none,  // The most that it bears for all of one earthquake's buildings.
+  event_limit: Pesos? = none,   // The most that it bears for all of one earthquake's buildings.
+  annual: AnnualTerms? = none,  // Without these, cover is restored for free, any number of times.
   placement: Placement,
 }
+  where annual is not some(terms) or terms.annual_limit(limit) <= Int.max_value(),
+    "the annual limit is too large to hold",
+    annual is not some(terms) or terms.used <= terms.annual_limit(limit),
+    "more has been used than the annual limit"
 
 // A tower's layers all see the same loss, so two that overlapped would pay for the same pesos.
 pub type Tower = List<Layer>
@@ -27,23 +33,34 @@ pub fn Layer.slice(self, loss: Pesos) -> Pesos {
   min(max(loss - @attachment, 0), @limit)
 }
 
+// What the year's cover would have to spare after bearing `loss`. It's none if there's no limit.
+pub spec fn Layer.spare_after(self, loss: Int) -> Int? {
+  terms = try @annual
+  @limit * (terms.reinstatements.size + 1) - terms.used - loss
+}
+
 // The layer is within its limits, and is shared as it was placed.
 pub spec fn Layer.allows(self, payout: Payout) -> Bool {
-  (if @event_limit is some(limit) { payout.loss <= limit }) and payout.is_shared_by(@placement)
+  (if @event_limit is some(limit) { payout.loss <= limit })
+    and (if @spare_after(payout.loss) is some(spare) { spare >= 0 })
+    and payout.is_shared_by(@placement)
 }
 
 // The layer bears all of `demand`, or else as much as a limit lets it.
 pub spec fn Layer.owes(self, demand: Int, payout: Payout) -> Bool {
   @allows(payout)
     and payout.loss <= demand
-    and (payout.loss == demand or @event_limit == payout.loss)
+    and (payout.loss == demand or @event_limit == payout.loss or @spare_after(payout.loss) == 0)
 }
 
 // `demand` is the total of the earthquake's slices in this layer.
 pub fn Layer.pay(self, demand: Pesos) -> Payout {
   claim @owes(demand, result)
 
-  Payout(min(demand, @event_limit else demand), @placement)
+  within_event = min(demand, @event_limit else demand)
+  terms = @annual else return Payout(within_event, @placement)
+  loss = min(within_event, terms.remaining(@limit))
+  Payout(loss, @placement, terms.after(loss, @limit))
 }
 
 // How far up a loss the first `count` layers reach.

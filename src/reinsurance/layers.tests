@@ -1,4 +1,5 @@
-import ./samples { layer }
+import ./annual { AnnualUse }
+import ./samples { layer, placed_with }
 
 test "a slice starts above the attachment and stops at the limit" {
   hundred = layer(100, attachment: 50)
@@ -10,4 +11,20 @@ test "a tower's layers may touch or leave a gap, but not overlap or go downward"
   expect Tower.of([low, layer(10, attachment: 150), layer(10, attachment: 500)]) is not none
   expect Tower.of([low, layer(10, attachment: 149)]) is none
   expect Tower.of([low, layer(10, attachment: 0)]) is none
+}
+
+// A limit of 100 with one reinstatement, so 200 for the year.
+fn partly_used(used: Pesos) -> Layer {
+  Layer { ..layer(100, attachment: 0), annual: AnnualTerms { reinstatements: [100], used } }
+}
+
+test "a layer bears no more than what remains for the year" {
+  expect [0, 100, 130, 200].map(used => partly_used(used).pay(100).loss) == [100, 100, 70, 0]
+  expect partly_used(130).pay(50).annual is some(AnnualUse { used: 180, remaining: 20, .. })
+}
+
+test "the unplaced part uses up cover too" {
+  payout = Layer { ..partly_used(130), placement: placed_with("A", 50) }.pay(100)
+  expect payout.recovery == 35
+  expect payout.annual?.remaining == 0
 }

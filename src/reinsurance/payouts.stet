@@ -1,5 +1,6 @@
 // What one layer pays for an earthquake, party by party. A quota share counts as one layer.
 
+import ./annual { AnnualUse }
 import ./money { Pesos, Share, whole }
 import ./names { Name }
 import ./placement { Line, Placement, placed_units, share_out }
@@ -11,6 +12,7 @@ pub type Payout {
   pub readonly recovery: Pesos,
   pub readonly unplaced: Pesos,
   pub readonly payments: List<Payment>,
+  pub readonly annual: AnnualUse?,
 }
   claim @recovery + @unplaced == @loss
   claim @recovery == @payments.sum(payment => payment.recovery)
@@ -25,8 +27,8 @@ pub spec fn Payout.is_shared_by(self, lines: [Line]) -> Bool {
     }
 }
 
-pub fn Payout.new(loss: Pesos, placement: Placement) -> Payout {
-  claim result.loss == loss and result.is_shared_by(placement)
+pub fn Payout.new(loss: Pesos, placement: Placement, annual: AnnualUse? = none) -> Payout {
+  claim result.loss == loss and result.annual == annual and result.is_shared_by(placement)
 
   recoveries = share_out(loss, placement)
   payments = List.filled_by(placement.size, i => Payment {
@@ -36,7 +38,7 @@ pub fn Payout.new(loss: Pesos, placement: Placement) -> Payout {
   })
 
   recovery = recoveries.sum()
-  Payout { loss, recovery, unplaced: loss - recovery, payments }
+  Payout { loss, recovery, unplaced: loss - recovery, payments, annual }
 }
 
 // What a contract's layers pay, and which buildings they pay it for.
