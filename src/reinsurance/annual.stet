@@ -1,34 +1,92 @@
 // A layer's cover over the year: its limit once, and once more for each reinstatement.
 
-import ./money { Percent, Pesos }
+import ./layers { Limit }
+import ./money { Percent, Pesos, whole }
 
 // What it costs to restore the whole limit once, as a percentage of the layer's premium.
 pub type Rate = Percent where it >= 0, "can't be negative"
 
 pub data AnnualTerms {
+  premium: Pesos,  // The year's premium for the whole layer.
   reinstatements: List<Rate>,  // In the order that they're used.
   used: Pesos,  // What the layer has borne earlier in the year. A default would hide an omission.
 }
 
-// Where a layer's annual cover stands after an earthquake.
+// Where a layer's annual cover stands after an earthquake. The amounts are for the whole layer.
 pub data AnnualUse {
   used: Pesos,  // The `used` for the next earthquake.
   remaining: Pesos,
+  restored: Pesos,
+  premium: Pesos,  // The price of `restored`.
 }
 
-pub fn AnnualTerms.annual_limit(self, limit: Pesos) -> i128 {
+pub fn AnnualTerms.annual_limit(self, limit: Limit) -> i128 {
   i128(limit) * (@reinstatements.size + 1)
 }
 
-pub fn AnnualTerms.remaining(self, limit: Pesos) -> Pesos {
+pub fn AnnualTerms.remaining(self, limit: Limit) -> Pesos {
   claim result + @used == limit * (@reinstatements.size + 1)
 
   Int(@annual_limit(limit)) - @used
 }
 
-pub fn AnnualTerms.after(self, loss: Pesos, limit: Pesos) -> AnnualUse {
-  claim result.used == @used + loss
-  claim result.used + result.remaining == limit * (@reinstatements.size + 1)
+// What all the reinstatements would cost together. It's none if that's too large to hold.
+pub fn AnnualTerms.most_premium(self) -> Int? {
+  var total = 0
+  for rate in @reinstatements {
+    total = try total.checked_add(try @premium.mul_div(rate.units, whole, :floor))
+  }
 
-  AnnualUse { used: @used + loss, remaining: @remaining(limit) - loss }
+  total
+}
+
+// Reinstatement k, counted from 0, restores the year's losses from k limits up to k + 1. This is
+// how much of `loss` falls there.
+pub spec fn AnnualTerms.restored_by(self, k: Int, loss: Int, limit: Int) -> Int {
+  max(min(@used + loss, (k + 1) * limit) - max(@used, k * limit), 0)
+}
+
+// Each reinstatement is charged at its own rate, pro rata to the amount, and is rounded down.
+pub spec fn AnnualTerms.price(self, loss: Int, limit: Limit) -> Int {
+  range_list(0, @reinstatements.size).sum(k => {
+    @premium * @reinstatements[k].units * @restored_by(k, loss, limit) / limit / whole
+  })
+}
+
+fn charge(premium: Pesos, rate: Rate, restored: Pesos, limit: Limit) -> Pesos {
+  require restored <= limit
+  claim result == premium * rate.units * restored / limit / whole
+
+  // The product of all three may not fit an i128, so the quotient and remainder are scaled apart.
+  full = i128(premium) * rate.units
+  (quotient, remainder) = (full / limit, full % limit)
+  scaled = quotient * restored + remainder * restored / limit
+  prove full * restored == quotient * restored * limit + remainder * restored
+  prove scaled * limit <= full * restored < (scaled + 1) * limit
+  prove scaled == full * restored / limit
+  Int(scaled / whole)
+}
+
+pub fn AnnualTerms.after(self, loss: Pesos, limit: Limit) -> AnnualUse {
+  spec restorable = limit * @reinstatements.size
+
+  claim result.used == @used + loss
+  claim result.used + result.remaining == restorable + limit
+  claim result.premium == @price(loss, limit)
+
+  // Only this earthquake's loss is restored, and the year's last limit never is.
+  claim result.restored == min(@used + loss, restorable) - min(@used, restorable)
+
+  // Nothing is charged unless some cover is restored.
+  claim result.restored > 0 or result.premium == 0
+
+  used = @used + loss
+  var restored = 0, premium = 0
+  for k, rate in @reinstatements {
+    amount = max(min(used, (k + 1) * limit) - max(@used, k * limit), 0)
+    restored += amount
+    premium += charge(@premium, rate, amount, limit)
+  }
+
+  AnnualUse { used, remaining: @remaining(limit) - loss, restored, premium }
 }

@@ -18,7 +18,23 @@ pub data Contract { name: Name, scope: Scope = Scope {}, cover: Cover }
 
 // The contracts, in the order that they apply.
 pub data Program { contracts: List<Contract> }
-  where repeated_name(contracts, contract => contract.name) is none, "two contracts have one name"
+  where repeated_name(contracts, contract => contract.name) is none, "two contracts have one name",
+    premiums_fit(contracts), "the reinstatement premiums could add up to too much to hold"
+
+// If this is true, then no premium overflows, and nor does a total of them, whatever the losses.
+fn premiums_fit(contracts: [Contract]) -> Bool {
+  var total = 0
+  for contract in contracts {
+    (:per_risk(tower) | :catastrophe(tower)) = contract.cover else continue
+    for layer in tower {
+      terms = layer.annual else continue
+      most = terms.most_premium() else return false
+      total = total.checked_add(most) else return false
+    }
+  }
+
+  true
+}
 
 pub data Outcome {
   contract: Name,

@@ -37,7 +37,7 @@ test "two layers' spare pesos don't go to the same building" {
 }
 
 test "one earthquake can use every reinstatement of a per-risk layer, but not a catastrophe's" {
-  annual = AnnualTerms { reinstatements: [0, 0], used: 0 }
+  annual = AnnualTerms { premium: 10, reinstatements: [0, 0], used: 0 }
   tower = [Layer { ..layer(100, attachment: 0), annual }]
   expect per_risk(tower, [500, 500, 500, 500]).by_building == [75, 75, 75, 75]
   expect catastrophe(tower, [500, 500, 500, 500]).by_building == [25, 25, 25, 25]

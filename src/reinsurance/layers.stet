@@ -46,11 +46,20 @@ pub spec fn Layer.allows(self, payout: Payout) -> Bool {
     and payout.is_shared_by(@placement)
 }
 
+// The year's record moves on by the layer's loss, and the premium is the price of restoring that.
+pub spec fn Layer.charges(self, payout: Payout) -> Bool {
+  terms = @annual else return payout.annual is none
+  payout.annual is some(after)
+    and after.used == terms.used + payout.loss
+    and after.premium == terms.price(payout.loss, @limit)
+}
+
 // The layer bears all of `demand`, or else as much as a limit lets it.
 pub spec fn Layer.owes(self, demand: Int, payout: Payout) -> Bool {
   @allows(payout)
     and payout.loss <= demand
     and (payout.loss == demand or @event_limit == payout.loss or @spare_after(payout.loss) == 0)
+    and @charges(payout)
 }
 
 // `demand` is the total of the earthquake's slices in this layer.

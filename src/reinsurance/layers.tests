@@ -1,4 +1,5 @@
 import ./annual { AnnualUse }
+import ./placement { Line }
 import ./samples { layer, placed_with }
 
 test "a slice starts above the attachment and stops at the limit" {
@@ -15,7 +16,8 @@ test "a tower's layers may touch or leave a gap, but not overlap or go downward"
 
 // A limit of 100 with one reinstatement, so 200 for the year.
 fn partly_used(used: Pesos) -> Layer {
-  Layer { ..layer(100, attachment: 0), annual: AnnualTerms { reinstatements: [100], used } }
+  annual = AnnualTerms { premium: 40, reinstatements: [100], used }
+  Layer { ..layer(100, attachment: 0), annual }
 }
 
 test "a layer bears no more than what remains for the year" {
@@ -27,4 +29,11 @@ test "the unplaced part uses up cover too" {
   payout = Layer { ..partly_used(130), placement: placed_with("A", 50) }.pay(100)
   expect payout.recovery == 35
   expect payout.annual?.remaining == 0
+}
+
+test "each reinsurer is owed its share of the premium, and nobody the unplaced share" {
+  placement = [Line { reinsurer: "A", share: 50 }, Line { reinsurer: "B", share: 25 }]
+  payout = Layer { ..partly_used(0), placement }.pay(100)
+  expect payout.payments.map(payment => payment.reinstatement_premium) == [20, 10]
+  expect payout.reinstatement_premium == 30
 }

@@ -5,21 +5,27 @@ import ./money { Pesos, Share, whole }
 import ./names { Name }
 import ./placement { Line, Placement, placed_units, share_out }
 
-pub data Payment { reinsurer: Name, share: Share, recovery: Pesos }
+pub data Payment { reinsurer: Name, share: Share, recovery: Pesos, reinstatement_premium: Pesos }
 
 pub type Payout {
   pub readonly loss: Pesos,  // What the whole layer bears, within its limits.
   pub readonly recovery: Pesos,
   pub readonly unplaced: Pesos,
+  pub readonly reinstatement_premium: Pesos,  // What the insurer owes, for the placed part only.
   pub readonly payments: List<Payment>,
   pub readonly annual: AnnualUse?,
 }
   claim @recovery + @unplaced == @loss
   claim @recovery == @payments.sum(payment => payment.recovery)
+  claim @reinstatement_premium == @payments.sum(payment => payment.reinstatement_premium)
 
 // The reinsurers on these lines pay their shares of the layer's loss, and nobody pays the rest.
+// They're owed the same share of the premium.
 pub spec fn Payout.is_shared_by(self, lines: [Line]) -> Bool {
-  @recovery * whole <= @loss * placed_units(lines) < (@recovery + 1) * whole
+  placed = placed_units(lines)
+  premium = @annual?.premium else 0
+  @recovery * whole <= @loss * placed < (@recovery + 1) * whole
+    and @reinstatement_premium * whole <= premium * placed < (@reinstatement_premium + 1) * whole
     and @payments.size == lines.size
     and every i in 0..lines.size {
       @payments[i].reinsurer == lines[i].reinsurer
@@ -31,14 +37,17 @@ pub fn Payout.new(loss: Pesos, placement: Placement, annual: AnnualUse? = none) 
   claim result.loss == loss and result.annual == annual and result.is_shared_by(placement)
 
   recoveries = share_out(loss, placement)
+  premiums = share_out(annual?.premium else 0, placement)
   payments = List.filled_by(placement.size, i => Payment {
     reinsurer: placement[i].reinsurer,
     share: placement[i].share,
     recovery: recoveries[i],
+    reinstatement_premium: premiums[i],
   })
 
   recovery = recoveries.sum()
-  Payout { loss, recovery, unplaced: loss - recovery, payments, annual }
+  reinstatement_premium = premiums.sum()
+  Payout { loss, recovery, unplaced: loss - recovery, reinstatement_premium, payments, annual }
 }
 
 // What a contract's layers pay, and which buildings they pay it for.
