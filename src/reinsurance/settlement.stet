@@ -1,5 +1,6 @@
 // Passes one earthquake's losses through a program of contracts. This is the library's entry point.
 
+import ./accounts { Accounts, by_reinsurer, payments_in }
 import ./contracts { Outcome, Program }
 import ./losses { Losses }
 import ./money { Pesos }
@@ -8,6 +9,8 @@ pub data Settlement {
   loss: Pesos,
   recovery: Pesos,
   retained: Pesos,
+  reinstatement_premium: Pesos,  // The insurer owes this as well. It's no part of the loss.
+  reinsurers: Accounts,
   contracts: List<Outcome>,         // In the program's order.
   retained_by_building: List<Int>,  // In the order of the losses.
 }
@@ -19,10 +22,15 @@ pub fn settle(losses: Losses, program: Program) -> Settlement {
   claim result.loss == buildings.sum(building => building.loss)
   claim result.recovery + result.retained == result.loss
   claim result.recovery == result.contracts.sum(outcome => outcome.recovery)
+  claim result.recovery == result.reinsurers.values().sum(account => account.recovery)
   claim result.retained == result.retained_by_building.sum()
   claim every outcome in result.contracts {
     outcome.recovery == outcome.layers.sum(layer => layer.recovery)
   }
+
+  // The insurer owes just the layers' premiums.
+  claim result.reinstatement_premium
+    == result.contracts.sum(outcome => outcome.layers.sum(layer => layer.reinstatement_premium))
 
   // Each contract keeps to its limits and its placement, and sees no peso that's been recovered.
   claim result.contracts.size == program.contracts.size
@@ -47,10 +55,13 @@ pub fn settle(losses: Losses, program: Program) -> Settlement {
     outcomes.push(contract.apply(losses.buildings, edit left))
   }
 
+  payments = payments_in(outcomes)
   Settlement {
     loss: losses.total,
     recovery: outcomes.sum(outcome => outcome.recovery),
     retained: left.sum(),
+    reinstatement_premium: payments.sum(payment => payment.reinstatement_premium),
+    reinsurers: by_reinsurer(payments),
     contracts: outcomes,
     retained_by_building: left,
   }

@@ -1,7 +1,11 @@
+import ./accounts { Account }
+import ./annual { AnnualTerms }
 import ./contracts { Contract }
+import ./layers { Layer }
 import ./losses { Region }
 import ./money { Share }
 import ./names { Name }
+import ./placement { Line }
 import ./quota_share { QuotaShare }
 import ./samples { house, layer, placed_with }
 import ./scope { Scope }
@@ -53,4 +57,20 @@ test "a later contract sees what was unplaced in an earlier one" {
   cover = Contract { name: "cat", cover: :catastrophe([layer(100, attachment: 0, placed: 60)]) }
   settlement = settle(Losses([house("a", 100)]), Program { contracts: [cover, quota("half", 50)] })
   expect settlement.contracts.map(outcome => outcome.recovery) == [60, 20]
+}
+
+test "a reinsurer's account adds up its lines on every contract" {
+  shared_layer = Layer {
+    attachment: 100,
+    limit: 800,
+    annual: AnnualTerms { premium: 80, reinstatements: [100], used: 0 },
+    placement: [Line { reinsurer: "B", share: 50 }, Line { reinsurer: "A", share: 25 }],
+  }
+
+  contracts = [quota("half", 50), Contract { name: "cat", cover: :catastrophe([shared_layer]) }]
+  settlement = settle(Losses([house("a", 1000)]), Program { contracts })
+  expect settlement.reinsurers.keys() == ["A", "B"]
+  expect settlement.reinsurers.get("A") == Account { recovery: 600, reinstatement_premium: 10 }
+  expect settlement.reinsurers.get("B") == Account { recovery: 200, reinstatement_premium: 20 }
+  expect (settlement.retained, settlement.reinstatement_premium) == (200, 30)
 }
