@@ -8,7 +8,7 @@ import ./payouts { Payment }
 pub data Account { recovery: Pesos = 0, reinstatement_premium: Pesos = 0 }
 pub type Accounts = Map<Name, Account>
 
-pub fn payments_in(outcomes: [Outcome]) -> List<Payment> {
+internal fn payments_in(outcomes: [Outcome]) -> List<Payment> {
   claim result.sum(payment => payment.recovery)
     == outcomes.sum(outcome => outcome.layers.sum(layer => layer.recovery))
   claim result.sum(payment => payment.reinstatement_premium)
@@ -23,7 +23,7 @@ pub fn payments_in(outcomes: [Outcome]) -> List<Payment> {
 }
 
 // The reinsurers are in the order that they first appear.
-pub fn by_reinsurer(payments: [Payment]) -> Accounts {
+internal fn by_reinsurer(payments: [Payment]) -> Accounts {
   claim result.values().sum(account => account.recovery) == payments.sum(each => each.recovery)
   claim result.values().sum(account => account.reinstatement_premium)
     == payments.sum(each => each.reinstatement_premium)

@@ -20,18 +20,18 @@ pub data AnnualUse {
   premium: Pesos,  // The price of `restored`.
 }
 
-pub fn AnnualTerms.annual_limit(self, limit: Limit) -> i128 {
+internal fn AnnualTerms.annual_limit(self, limit: Limit) -> i128 {
   i128(limit) * (@reinstatements.size + 1)
 }
 
-pub fn AnnualTerms.remaining(self, limit: Limit) -> Pesos {
+internal fn AnnualTerms.remaining(self, limit: Limit) -> Pesos {
   claim result + @used == limit * (@reinstatements.size + 1)
 
   Int(@annual_limit(limit)) - @used
 }
 
 // What all the reinstatements would cost together. It's none if that's too large to hold.
-pub fn AnnualTerms.most_premium(self) -> Int? {
+internal fn AnnualTerms.most_premium(self) -> Int? {
   var total = 0
   for rate in @reinstatements {
     total = try total.checked_add(try @premium.mul_div(rate.units, whole, :floor))
@@ -67,7 +67,7 @@ fn charge(premium: Pesos, rate: Rate, restored: Pesos, limit: Limit) -> Pesos {
   Int(scaled / whole)
 }
 
-pub fn AnnualTerms.after(self, loss: Pesos, limit: Limit) -> AnnualUse {
+internal fn AnnualTerms.after(self, loss: Pesos, limit: Limit) -> AnnualUse {
   spec restorable = limit * @reinstatements.size
 
   claim result.used == @used + loss

@@ -81,7 +81,7 @@ fn Cover.respond(self, losses: [Int]) -> Response {
 }
 
 // Each building's loss as this contract sees it, which is nothing if it's out of scope.
-pub fn Contract.subject_losses(self, buildings: [Building], left: [Int]) -> List<Int> {
+internal fn Contract.subject_losses(self, buildings: [Building], left: [Int]) -> List<Int> {
   proved require left.size == buildings.size
   claim result.size == left.size
   claim every i in 0..left.size {
@@ -92,7 +92,7 @@ pub fn Contract.subject_losses(self, buildings: [Building], left: [Int]) -> List
 }
 
 // Takes what this contract pays out of `left`, which is what remains of each building's loss.
-pub fn Contract.apply(self, buildings: [Building], edit left: List<Int>) -> Outcome {
+internal fn Contract.apply(self, buildings: [Building], edit left: List<Int>) -> Outcome {
   proved require left.size == buildings.size and every loss in left { loss >= 0 }
   claim left.size == buildings.size and every i in 0..left.size { 0 <= left[i] <= (old left)[i] }
   claim every i in 0..left.size { @scope.covers(buildings[i]) or left[i] == (old left)[i] }

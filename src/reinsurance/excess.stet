@@ -5,11 +5,11 @@ import ./money { Pesos, apportion }
 import ./payouts { Payout, Response }
 
 // Each building's loss meets the layer by itself.
-pub spec fn per_risk_demand(layer: Layer, losses: [Int]) -> Int {
+internal spec fn per_risk_demand(layer: Layer, losses: [Int]) -> Int {
   losses.sum(loss => min(max(loss - layer.attachment, 0), layer.limit))
 }
 
-pub fn per_risk(tower: Tower, losses: [Int]) -> Response {
+internal fn per_risk(tower: Tower, losses: [Int]) -> Response {
   proved require every loss in losses { loss >= 0 }
   claim result.fits(losses) and result.layers.size == tower.size
   claim every k, layer in tower { layer.owes(per_risk_demand(layer, losses), result.layers[k]) }
@@ -30,11 +30,11 @@ pub fn per_risk(tower: Tower, losses: [Int]) -> Response {
 }
 
 // The buildings' losses meet the layer as one total.
-pub spec fn catastrophe_demand(layer: Layer, losses: [Int]) -> Int {
+internal spec fn catastrophe_demand(layer: Layer, losses: [Int]) -> Int {
   min(max(losses.sum() - layer.attachment, 0), layer.limit)
 }
 
-pub fn catastrophe(tower: Tower, losses: [Int]) -> Response {
+internal fn catastrophe(tower: Tower, losses: [Int]) -> Response {
   proved require every loss in losses { loss >= 0 }
   claim result.fits(losses) and result.layers.size == tower.size
   claim every k, layer in tower {

@@ -27,7 +27,7 @@ pub type Tower = List<Layer>
     "each layer must attach at or above the top of the one before it"
 
 // The part of one loss that falls in this layer.
-pub fn Layer.slice(self, loss: Pesos) -> Pesos {
+internal fn Layer.slice(self, loss: Pesos) -> Pesos {
   claim result == min(loss, @attachment + @limit) - min(loss, @attachment)
 
   min(max(loss - @attachment, 0), @limit)
@@ -63,7 +63,7 @@ pub spec fn Layer.owes(self, demand: Int, payout: Payout) -> Bool {
 }
 
 // `demand` is the total of the earthquake's slices in this layer.
-pub fn Layer.pay(self, demand: Pesos) -> Payout {
+internal fn Layer.pay(self, demand: Pesos) -> Payout {
   claim @owes(demand, result)
 
   within_event = min(demand, @event_limit else demand)
@@ -73,6 +73,6 @@ pub fn Layer.pay(self, demand: Pesos) -> Payout {
 }
 
 // How far up a loss the first `count` layers reach.
-pub spec fn top_of(tower: [Layer], count: Int) -> Int {
+internal spec fn top_of(tower: [Layer], count: Int) -> Int {
   if 1 <= count <= tower.size { tower[count - 1].attachment + tower[count - 1].limit } else { 0 }
 }

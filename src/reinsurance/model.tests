@@ -12,7 +12,7 @@ import ./names { Name }
 import ./placement { Line }
 import ./quota_share { QuotaShare }
 import ./scope { Scope }
-import ./settlement { settle }
+import ./reinsurance { settle }
 
 const hundred_percent = 100_000_000
 const regions: [Region] = [:maule, :biobio]

@@ -9,10 +9,10 @@ pub type Percent = Decimal(6)
 pub type Share = Percent where 0 < it <= 100, "must be above 0 and at most 100"
 
 // The `units` of 100%.
-pub const whole = 100_000_000
+internal const whole = 100_000_000
 
 // Returns `amount * part / total`, rounded down.
-pub fn portion(amount: Pesos, part: Int, total: Int) -> Pesos {
+internal fn portion(amount: Pesos, part: Int, total: Int) -> Pesos {
   require 0 <= part <= total and total > 0
   claim result * total <= amount * part < (result + 1) * total
   claim result <= amount
@@ -22,7 +22,7 @@ pub fn portion(amount: Pesos, part: Int, total: Int) -> Pesos {
 
 // Divides an amount in proportion to the weights, and loses no peso. The pesos that rounding leaves
 // over go to the parts that lost the most by it, and on a tie to the earlier one.
-pub fn apportion(amount: Pesos, weights: [Int]) -> List<Int> {
+internal fn apportion(amount: Pesos, weights: [Int]) -> List<Int> {
   spec total = weights.sum()
 
   proved require every weight in weights { weight >= 0 }

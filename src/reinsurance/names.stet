@@ -5,7 +5,7 @@ pub type Name = Text
   where not it.is_empty() and it == it.trim(), "can't be blank, or begin or end with a space"
 
 // Returns the first name that two of the items share.
-pub fn repeated_name<T>(items: [T], name_of: pure fn(T) -> Name) -> Name? {
+internal fn repeated_name<T>(items: [T], name_of: pure fn(T) -> Name) -> Name? {
   claim (result is none) == items.all_distinct(name_of)
 
   var seen = Set<Text>()

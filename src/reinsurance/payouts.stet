@@ -33,7 +33,7 @@ pub spec fn Payout.is_shared_by(self, lines: [Line]) -> Bool {
     }
 }
 
-pub fn Payout.new(loss: Pesos, placement: Placement, annual: AnnualUse? = none) -> Payout {
+internal fn Payout.new(loss: Pesos, placement: Placement, annual: AnnualUse? = none) -> Payout {
   claim result.loss == loss and result.annual == annual and result.is_shared_by(placement)
 
   recoveries = share_out(loss, placement)
@@ -51,10 +51,10 @@ pub fn Payout.new(loss: Pesos, placement: Placement, annual: AnnualUse? = none) 
 }
 
 // What a contract's layers pay, and which buildings they pay it for.
-pub data Response { layers: List<Payout>, by_building: List<Int> }
+internal data Response { layers: List<Payout>, by_building: List<Int> }
 
 // The buildings are credited with just what the layers pay, and none with more than its loss.
-pub spec fn Response.fits(self, losses: [Int]) -> Bool {
+internal spec fn Response.fits(self, losses: [Int]) -> Bool {
   @by_building.sum() == @layers.sum(layer => layer.recovery)
     and @by_building.size == losses.size
     and every i in 0..losses.size { 0 <= @by_building[i] <= losses[i] }

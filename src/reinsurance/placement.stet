@@ -11,10 +11,10 @@ pub type Placement = List<Line>
   where it.sum(line => i128(line.share.units)) <= whole, "the shares add up to more than 100%"
 
 // How much of the layer was underwritten, out of `whole`.
-pub spec fn placed_units(lines: [Line]) -> Int { lines.sum(line => line.share.units) }
+internal spec fn placed_units(lines: [Line]) -> Int { lines.sum(line => line.share.units) }
 
 // Returns each line's part of an amount that's given for the whole layer.
-pub fn share_out(amount: Pesos, placement: Placement) -> List<Int> {
+internal fn share_out(amount: Pesos, placement: Placement) -> List<Int> {
   spec placed = placed_units(placement)
 
   claim result.size == placement.size

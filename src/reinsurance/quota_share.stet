@@ -16,7 +16,7 @@ pub spec fn QuotaShare.owes(self, total: Int, payout: Payout) -> Bool {
   payout.loss == min(ceded, @event_limit else ceded) and payout.is_shared_by(@placement)
 }
 
-pub fn QuotaShare.respond(self, losses: [Int]) -> Response {
+internal fn QuotaShare.respond(self, losses: [Int]) -> Response {
   proved require every loss in losses { loss >= 0 }
   claim result.fits(losses)
   claim result.layers.size == 1 and @owes(losses.sum(), result.layers[0])

@@ -1,14 +1,4 @@
-import ./accounts { Account }
-import ./annual { AnnualTerms }
-import ./contracts { Contract }
-import ./layers { Layer }
-import ./losses { Region }
-import ./money { Share }
-import ./names { Name }
-import ./placement { Line }
-import ./quota_share { QuotaShare }
 import ./samples { house, layer, placed_with }
-import ./scope { Scope }
 
 fn quota(name: Name, cession: Share, scope: Scope = Scope {}) -> Contract {
   Contract { name, scope, cover: :quota_share(QuotaShare { cession, placement: placed_with("A") }) }

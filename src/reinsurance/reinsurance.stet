@@ -1,16 +1,54 @@
-// Passes one earthquake's losses through a program of contracts. This is the library's entry point.
+// Passes one earthquake's losses through a program of reinsurance contracts. This is the only
+// module that a caller needs to import, and `settle` is its only job.
 
-import ./accounts { Accounts, by_reinsurer, payments_in }
-import ./contracts { Outcome, Program }
-import ./losses { Losses }
-import ./money { Pesos }
+import ./accounts { by_reinsurer, payments_in }
+import ./annual
+import ./contracts
+import ./layers
+import ./losses
+import ./money
+import ./names
+import ./payouts
+import ./placement
+import ./quota_share
+import ./scope
+
+pub type Name = names.Name
+pub type Pesos = money.Pesos
+pub type Share = money.Share
+
+// What was lost.
+pub type Losses = losses.Losses
+pub type LossesError = losses.LossesError
+pub type Building = losses.Building
+pub type Region = losses.Region
+pub type Occupancy = losses.Occupancy
+
+// What was bought.
+pub type Program = contracts.Program
+pub type Contract = contracts.Contract
+pub type Scope = scope.Scope
+pub type Cover = contracts.Cover
+pub type QuotaShare = quota_share.QuotaShare
+pub type Tower = layers.Tower
+pub type Layer = layers.Layer
+pub type AnnualTerms = annual.AnnualTerms
+pub type Placement = placement.Placement
+pub type Line = placement.Line
+
+// Who pays.
+pub type Account = accounts.Account
+pub type Outcome = contracts.Outcome
+pub type Payout = payouts.Payout
+pub type Payment = payouts.Payment
+pub type AnnualUse = annual.AnnualUse
 
 pub data Settlement {
   loss: Pesos,
   recovery: Pesos,
   retained: Pesos,
   reinstatement_premium: Pesos,  // The insurer owes this as well. It's no part of the loss.
-  reinsurers: Accounts,
+  reinsurers: accounts.Accounts,
   contracts: List<Outcome>,         // In the program's order.
   retained_by_building: List<Int>,  // In the order of the losses.
 }
