@@ -1,5 +1,6 @@
 // A contract, and the ordered set of them that an insurer has bought.
 
+import json { Json }
 import ./excess
 import ./layers { Tower }
 import ./losses { Building }
@@ -20,6 +21,8 @@ pub data Contract { name: Name, scope: Scope = Scope {}, cover: Cover }
 pub data Program { contracts: List<Contract> }
   where repeated_name(contracts, contract => contract.name) is none, "two contracts have one name",
     premiums_fit(contracts), "the reinstatement premiums could add up to too much to hold"
+
+pub Program is Json
 
 // If this is true, then no premium overflows, and nor does a total of them, whatever the losses.
 fn premiums_fit(contracts: [Contract]) -> Bool {

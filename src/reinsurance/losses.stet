@@ -1,5 +1,6 @@
 // One earthquake's insured losses, by building.
 
+import csv
 import ./money { Pesos }
 import ./names { Name, repeated_name }
 
@@ -27,6 +28,8 @@ pub type Occupancy = residential | commercial | industrial | agricultural | publ
 
 // `loss` is what the insurer owes its policyholders for the building, after their deductibles.
 pub data Building { id: Name, region: Region, occupancy: Occupancy, loss: Pesos }
+
+pub Building is csv.Csv
 
 pub type LossesError = repeated_building(Name) | total_too_large
 

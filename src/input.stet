@@ -1,0 +1,14 @@
+// Reads the command's two files: the losses as CSV, and the contracts as JSON.
+
+import csv
+import json
+import ./reinsurance/reinsurance { Building, Losses, Program }
+
+// A spreadsheet that's set up for Chile separates its cells with semicolons.
+pub fn read_losses(text: Str) -> Losses {
+  options = csv.RecordOptions { trim_cells: true }
+  Losses(csv.decode<Building>(text, csv.guess_separator(text), options))
+}
+
+// An unknown name is refused, since a misspelled limit or scope would otherwise be left out.
+pub fn read_program(text: Str) -> Program { json.decode_strict<Program>(text) }

@@ -1,0 +1,79 @@
+const header = "id,region,occupancy,loss\n"
+
+fn losses_refusal(text: Str) -> Text? {
+  _ = read_losses(text) catch e { return "{e}" }
+  none
+}
+
+fn program_refusal(contracts: Str) -> Text? {
+  _ = read_program(`{"contracts": [` + contracts + "]}") catch e { return "{e}" }
+  none
+}
+
+// Checks that a catastrophe cover with these layers is refused, with a message that ends so.
+fn expect_refused(layers: Str, reason: Str) {
+  refusal = program_refusal(`{"name": "c", "cover": {"catastrophe": [` + layers + "]}}")
+  expect (refusal else "accepted").ends_with(reason)
+}
+
+test "losses are read as a spreadsheet saves them" {
+  text = "\u{feff}loss;id;comuna;region;occupancy\r\n 70 ;Ñuñoa, 1;Ñuñoa;metropolitana;public\r\n"
+  expect read_losses(text).buildings
+    == [Building { id: "Ñuñoa, 1", region: :metropolitana, occupancy: :public, loss: 70 }]
+}
+
+test "a loss has to be plain whole pesos, since 250.000 may mean a quarter of a million" {
+  amount = each("250.000", "250.5", "1.250.000", `"250,000"`, "2.5E+11", "", "-1")
+  separator = each(",", ";")
+  text = header.replace(",", separator) + ["a", "maule", "public", amount].join(separator)
+  expect losses_refusal(text) is some(refusal) and refusal.starts_with("loss: ")
+}
+
+test "250.0 has only one meaning" {
+  expect read_losses(header + "a,maule,public,250.0").total == 250
+}
+
+test "a mistake in the losses is named" {
+  expect losses_refusal("") == "id: there's no column with this name, on line 1"
+  expect losses_refusal(header + "a,maule,public,1\n a ,maule,public,2")
+    == "the building a is listed twice"
+  expect losses_refusal(header + "a,mule,public,1") is some(text) and text.starts_with("region: ")
+}
+
+test "a contract is read with its scope" {
+  program = read_program(
+    `{"contracts": [{"name": "q", "scope": {"regions": ["maule"]}, "cover": {"quota_share":`
+      + `{"cession": 12.5, "placement": [{"reinsurer": "A", "share": 100}]}}}]}`
+  )
+  contract = program.contracts[0]
+  expect contract.scope.regions?.keys() == [:maule] and contract.scope.occupancies is none
+  expect contract.cover is :quota_share(terms) and terms.cession == 12.5
+}
+
+test "terms that make no sense are refused" {
+  layer = `{"attachment": 0, "limit": 10, "placement": []}`
+  expect_refused(layer.replace("10", "0"), "must be above 0")
+  expect_refused(layer.replace("10", "10.000"), "must be a whole number, without a point")
+  expect_refused(layer.replace("}", `, "event_limt": 5}`), "Did you mean event_limit?")
+  expect_refused("{layer}, {layer}", "at or above the top of the one before it")
+
+  lines = `[{"reinsurer": "A", "share": 60}, {"reinsurer": "B", "share": 41}]`
+  expect_refused(layer.replace("[]", lines), "the shares add up to more than 100%")
+  expect_refused(layer.replace("[]", lines.replace("A", "A ")), "begin or end with a space")
+}
+
+test "annual terms that make no sense are refused" {
+  layer = `{"attachment": 0, "limit": 8, "placement": [], `
+    + `"annual": {"premium": 7, "reinstatements": [200], "used": 16}}`
+  largest = "{Int.max_value()}"
+  expect_refused(layer.replace("16", "17"), "more has been used than the annual limit")
+  expect_refused(layer.replace("200", "-1"), "can't be negative")
+  expect_refused(layer.replace("8", largest), "the annual limit is too large to hold")
+  expect_refused(layer.replace("7", largest), "could add up to too much to hold")
+}
+
+test "two contracts can't have one name" {
+  contract = `{"name": "c", "cover": {"per_risk": []}}`
+  expect program_refusal(contract) is none
+  expect program_refusal("{contract}, {contract}") == "two contracts have one name"
+}
