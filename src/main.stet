@@ -9,11 +9,14 @@ import ./report
 
 // Shows what each reinsurer pays for one earthquake, and what the insurer keeps.
 data Options {
-  losses: cli.File,     // a CSV file with the columns id, region, occupancy and loss
+  losses: cli.File,  // a CSV file with the columns id, region, occupancy and loss
   contracts: cli.File,  // a JSON file with the contracts, in the order that they apply
+  format: report.Format = :statement,  // what to print
 }
 
-Options is cli.Cli { losses as "LOSSES", contracts as "CONTRACTS" }
+Options is cli.Cli {
+  losses as "LOSSES", contracts as "CONTRACTS", format as "--format"
+}
 
 data Failure { exit_code: u8, message: Text }
 
@@ -31,7 +34,7 @@ fn run(options: Options) {
   losses = input.read_losses(losses_text) catch e { fail invalid(options.losses, "{e}") }
   program = input.read_program(contracts_text) catch e { fail invalid(options.contracts, "{e}") }
 
-  output = report.statement(settle(losses, program))
+  output = report.write(options.format, losses, settle(losses, program))
   io.with_stdout(add => add(output)) catch e {
     fail Failure { exit_code: 3, message: "the output is incomplete: {e.text()}" }
   }

@@ -1,5 +1,6 @@
 // These tests run the real main on a simulated machine.
 
+import json
 import tasks
 import server/scenarios { CommandResult, run_command, write_file }
 
@@ -19,6 +20,33 @@ fn refused(exit_code: u8, message: Str) -> CommandResult {
 test "the example's statement" with scenarios {
   with_example(() => {
     expect run_command("losses.csv contracts.json") == CommandResult { stdout: statement }
+  })
+}
+
+test "the example's buildings" with scenarios {
+  with_example(() => {
+    sheet = """
+      id,loss,recovery,retained
+      Planta Talcahuano,9000000000,8400000000,600000000
+      Torre Concepción,4200000000,3569999999,630000001
+      Viña Curicó,1500000000,1275000000,225000000
+      Mall Talca,2600000000,2300000000,300000000
+      Edificio Ñuñoa,800000000,640000000,160000000
+      Casa Constitución,95000001,80750001,14250000
+
+      """
+    expect run_command("losses.csv contracts.json --format buildings")
+      == CommandResult { stdout: sheet }
+  })
+}
+
+test "the JSON has the parties' shares, and the `used` for the next earthquake" with scenarios {
+  with_example(() => {
+    result = json.parse(run_command("losses.csv contracts.json --format json").stdout)
+    expect result.at("retained").int() == 1_929_250_001
+    expect result.at("reinsurers").at("Pacific Re").at("reinstatement_premium").int() == 185_850_000
+    layer = result.at("contracts").item(2).at("layers").item(0)
+    expect layer.at("annual").at("used").int() == 5_000_000_000
   })
 }
 
@@ -51,6 +79,7 @@ fn damaged(text: Str, position: u16, new_byte: u8?) -> Text {
 }
 
 test "damaged input is refused or settled, with no panic or hang" (
+  format: report.Format,
   is_losses: Bool,
   position: u16,
   new_byte: u8?,
@@ -60,6 +89,6 @@ test "damaged input is refused or settled, with no panic or hang" (
   tasks.isolated(limits: tasks.Limits { cpu: :total(1s), memory: 1 << 28 }, () => {
     losses = input.read_losses(losses_text) catch _ { return }
     program = input.read_program(terms) catch _ { return }
-    _ = report.statement(settle(losses, program))
+    _ = report.write(format, losses, settle(losses, program))
   })
 }

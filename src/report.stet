@@ -1,11 +1,35 @@
 // Writes a settlement out.
 
+import csv
+import json
 import printf { replace_control_chars }
 import unicode
-import ./reinsurance/reinsurance { Outcome, Payout, Settlement }
+import ./reinsurance/reinsurance { Losses, Outcome, Payout, Settlement }
+
+pub type Format = statement | json | buildings
+
+pub fn write(format: Format, losses: Losses, settlement: Settlement) -> Text {
+  match format {
+    :statement => statement(settlement)
+    :json => json.encode(settlement) + "\n"
+    :buildings => buildings(losses, settlement)
+  }
+}
+
+// A sheet of what was recovered and retained for each building.
+fn buildings(losses: Losses, settlement: Settlement) -> Text {
+  var sheet = csv.Writer.for_people(',', [:words], line_ending: :lf)
+  sheet.write_row(["id", "loss", "recovery", "retained"])
+  for i, building in losses.buildings {
+    retained = settlement.retained_by_building[i]
+    sheet.write_row([building.id, "{building.loss}", "{building.loss - retained}", "{retained}"])
+  }
+
+  sheet.take_text()
+}
 
 // A statement for people to read: each party's share, and then each contract's.
-pub fn statement(settlement: Settlement) -> Text {
+fn statement(settlement: Settlement) -> Text {
   var rows = List<List<Text>>()
   rows.push(["Party", "Share of loss", "Reinstatement premium"])
   for name, account in settlement.reinsurers {

@@ -1,5 +1,6 @@
 // What one layer pays for an earthquake, party by party. A quota share counts as one layer.
 
+import json { Json }
 import ./annual { AnnualUse }
 import ./money { Pesos, Share, whole }
 import ./names { Name }
@@ -18,6 +19,8 @@ pub type Payout {
   claim @recovery + @unplaced == @loss
   claim @recovery == @payments.sum(payment => payment.recovery)
   claim @reinstatement_premium == @payments.sum(payment => payment.reinstatement_premium)
+
+pub Payout is Json
 
 // The reinsurers on these lines pay their shares of the layer's loss, and nobody pays the rest.
 // They're owed the same share of the premium.

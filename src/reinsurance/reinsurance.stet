@@ -1,6 +1,7 @@
 // Passes one earthquake's losses through a program of reinsurance contracts. This is the only
 // module that a caller needs to import, and `settle` is its only job.
 
+import json { Json }
 import ./accounts { by_reinsurer, payments_in }
 import ./annual
 import ./contracts
@@ -52,6 +53,8 @@ pub data Settlement {
   contracts: List<Outcome>,         // In the program's order.
   retained_by_building: List<Int>,  // In the order of the losses.
 }
+
+pub Settlement is Json
 
 pub fn settle(losses: Losses, program: Program) -> Settlement {
   spec buildings = losses.buildings
