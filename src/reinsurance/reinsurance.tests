@@ -64,3 +64,45 @@ test "a reinsurer's account adds up its lines on every contract" {
   expect settlement.reinsurers.get("B") == Account { recovery: 200, reinstatement_premium: 20 }
   expect (settlement.retained, settlement.reinstatement_premium) == (200, 30)
 }
+
+test "the largest amounts that are accepted settle exactly" {
+  largest = Int.max_value()
+  half = largest / 2
+  top = Layer {
+    attachment: 0,
+    limit: half,
+    annual: AnnualTerms { premium: largest, reinstatements: [100], used: 0 },
+    placement: placed_with("A"),
+  }
+
+  cover: Cover = each(Cover.per_risk([top]), Cover.catastrophe([top]))
+  out_of_reach = Contract { name: "high", cover: :per_risk([layer(largest, attachment: largest)]) }
+  contracts = [out_of_reach, Contract { name: "wide", cover }, quota("rest", 100)]
+  settlement = settle(Losses([house("a", largest - 1), house("b", 1)]), Program { contracts })
+  expect settlement.retained == 0
+  expect settlement.reinsurers.get("A")
+    == Account { recovery: largest, reinstatement_premium: largest }
+}
+
+test "an aftershock starts from what the first earthquake used" {
+  var used = 0, paid = List<Int>(), premiums = List<Int>()
+  for _ in 0..4 {
+    annual = AnnualTerms { premium: 50, reinstatements: [100], used }
+    cover = Cover.catastrophe([Layer { ..layer(100, attachment: 10), annual }])
+    program = Program { contracts: [Contract { name: "cat", cover }] }
+    settlement = settle(Losses([house("a", 90)]), program)
+    used = settlement.contracts[0].layers[0].annual?.used else panic("it has annual terms")
+    paid.push(settlement.recovery)
+    premiums.push(settlement.reinstatement_premium)
+  }
+
+  expect paid == [80, 80, 40, 0] and premiums == [40, 10, 0, 0]
+}
+
+// The model's test keeps to small amounts. These may be of any size.
+test "any program settles any losses" (amounts: List<Pesos>, program: Program) {
+  buildings = List.filled_by(amounts.size, i => house("b{i}", amounts[i]))
+  losses = Losses(buildings) catch :total_too_large { return }
+  settlement = settle(losses, program)
+  expect settlement.recovery + settlement.retained == amounts.sum()
+}
