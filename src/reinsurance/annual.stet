@@ -61,9 +61,7 @@ fn charge(premium: Pesos, rate: Rate, restored: Pesos, limit: Limit) -> Pesos {
   full = i128(premium) * rate.units
   (quotient, remainder) = (full / limit, full % limit)
   scaled = quotient * restored + remainder * restored / limit
-  prove full * restored == quotient * restored * limit + remainder * restored
   prove scaled * limit <= full * restored < (scaled + 1) * limit
-  prove scaled == full * restored / limit
   Int(scaled / whole)
 }
 

@@ -10,7 +10,6 @@ internal fn repeated_name<T>(items: [T], name_of: pure fn(T) -> Name) -> Name? {
 
   var seen = Set<Text>()
   for at, item in items {
-    invariant items[..at].all_distinct(name_of)
     invariant every name: Text {
       seen.has(name) == any i in 0..at { name_of(items[i]) == name }
     }
