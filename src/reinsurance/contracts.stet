@@ -101,6 +101,7 @@ internal fn Contract.apply(self, buildings: [Building], edit left: List<Int>) ->
   claim every i in 0..left.size { @scope.covers(buildings[i]) or left[i] == (old left)[i] }
   claim left.sum() + result.recovery == (old left).sum()
   claim result.recovery == result.layers.sum(layer => layer.recovery)
+  claim result.subject_loss == @subject_losses(buildings, old left).sum()
   claim result.subject_loss <= (old left).sum()
   claim @cover.owes(@subject_losses(buildings, old left), result.layers)
   claim @cover.allows(result.layers)
