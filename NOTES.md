@@ -19,3 +19,25 @@
 5. The part of a layer that nobody underwrote stays with the insurer, and no reinsurer pays for
    another's share.
 6. The insurer is charged only for cover that this earthquake used and that can be restored.
+
+## Other rules
+- A cession, a layer's placed share and each reinstatement's premium are rounded down, so a fraction
+  of a peso stays with the insurer. The statement counts a placed share's fraction as unplaced.
+- When an amount is divided among reinsurers or buildings, the spare pesos go to the largest
+  remainders, and on a tie to whichever is listed first.
+- A recovery is credited to the buildings in scope in proportion to what's left of their losses, or
+  for a per-risk layer, to their losses within that layer. That's what later contracts see.
+- The unplaced part of a layer uses up its limits too, and earns no premium.
+- Used cover is always restored while a reinstatement remains. The premium is reported beside the
+  loss, and isn't netted against a recovery or added to the retained loss.
+- One earthquake may use several of a per-risk layer's reinstatements, but at most one limit of a
+  catastrophe layer.
+- A quota share has no annual limit and no reinstatements.
+- An empty `regions`, `occupancies` or `buildings` list allows no building. A scope may name a
+  building that has no loss, so a misspelled id there isn't caught.
+- Names are compared exactly, with their case and accents. A reinsurer may have two lines on a layer.
+- A loss such as `250.000` is refused, since in Chile the point marks thousands.
+- The total loss, each annual limit, and the price of all of a program's reinstatements each have to
+  fit in 63 bits.
+- In the JSON output, `retained_by_building` is in the order of the losses file, and a layer's
+  `annual.premium` is the reinstatement premium for 100% of it.
