@@ -35,7 +35,9 @@ fn run(options: Options) {
   program = input.read_program(contracts_text) catch e { fail invalid(options.contracts, "{e}") }
 
   output = report.write(options.format, losses, settle(losses, program))
-  io.with_stdout(add => add(output)) catch e {
+
+  // A print or `io.with_stdout` would end the program with 141 if the reader had gone.
+  io.write_stdout(output) catch e {
     fail Failure { exit_code: 3, message: "the output is incomplete: {e.text()}" }
   }
 }
