@@ -11,6 +11,9 @@ pub type Share = Percent where 0 < it <= 100, "must be above 0 and at most 100"
 // The `units` of 100%.
 internal const whole = 100_000_000
 
+// The claims divide by `whole` as the code does, so they wouldn't notice if it were wrong.
+claim every percent: Percent { (percent == 100) == (percent.units == whole) }
+
 // Returns `amount * part / total`, rounded down.
 internal fn portion(amount: Pesos, part: Int, total: Int) -> Pesos {
   require 0 <= part <= total and total > 0
