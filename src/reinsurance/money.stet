@@ -23,6 +23,11 @@ internal fn portion(amount: Pesos, part: Int, total: Int) -> Pesos {
   amount.mul_div(part, total, :floor) else never
 }
 
+// `part` is less than a peso from `amount * weight / total`. Without any weight, it's nothing.
+internal spec fn is_in_proportion(part: Int, amount: Int, weight: Int, total: Int) -> Bool {
+  if total == 0 { part == 0 } else { (part - 1) * total < amount * weight < (part + 1) * total }
+}
+
 // Divides an amount in proportion to the weights, and loses no peso. The pesos that rounding leaves
 // over go to the parts that lost the most by it, and on a tie to the earlier one.
 internal fn apportion(amount: Pesos, weights: [Int]) -> List<Int> {
@@ -36,12 +41,7 @@ internal fn apportion(amount: Pesos, weights: [Int]) -> List<Int> {
     every i in 0..weights.size { result[i] <= weights[i] }
   }
 
-  // Each part is less than a peso from its exact share.
-  claim if total > 0 {
-    every i in 0..weights.size {
-      (result[i] - 1) * total < amount * weights[i] < (result[i] + 1) * total
-    }
-  }
+  claim every i in 0..weights.size { is_in_proportion(result[i], amount, weights[i], total) }
 
   if amount == 0 { return List.filled(weights.size, 0) }
   decimal.split_by_weights(amount, weights) else panic("some weight is positive")

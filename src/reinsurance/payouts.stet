@@ -2,7 +2,7 @@
 
 import json { Json }
 import ./annual { AnnualUse }
-import ./money { Pesos, Share, whole }
+import ./money { Pesos, Share, is_in_proportion, whole }
 import ./names { Name }
 import ./placement { Line, Placement, placed_units, share_out }
 
@@ -30,10 +30,18 @@ pub spec fn Payout.is_shared_by(self, lines: [Line]) -> Bool {
   @recovery * whole <= @loss * placed < (@recovery + 1) * whole
     and @reinstatement_premium * whole <= premium * placed < (@reinstatement_premium + 1) * whole
     and @payments.size == lines.size
-    and every i in 0..lines.size {
-      @payments[i].reinsurer == lines[i].reinsurer
-        and (@payments[i].recovery - 1) * whole < @loss * lines[i].share.units
-    }
+    and every i, line in lines { @is_due(@payments[i], line, placed) }
+}
+
+// The payment is this line's own part, of both the loss and the premium.
+spec fn Payout.is_due(self, payment: Payment, line: Line, placed: Int) -> Bool {
+  share = line.share.units
+  payment.reinsurer == line.reinsurer
+    and payment.share == line.share
+    and is_in_proportion(payment.recovery, @recovery, share, placed)
+    and is_in_proportion(payment.reinstatement_premium, @reinstatement_premium, share, placed)
+    and line.is_near_share(payment.recovery, @loss)
+    and line.is_near_share(payment.reinstatement_premium, @annual?.premium else 0)
 }
 
 internal fn Payout.new(loss: Pesos, placement: Placement, annual: AnnualUse? = none) -> Payout {

@@ -1,6 +1,6 @@
 // Who underwrote a layer, and how they share what it pays and earns.
 
-import ./money { Pesos, Share, apportion, portion, whole }
+import ./money { Pesos, Share, apportion, is_in_proportion, portion, whole }
 import ./names { Name }
 
 // One reinsurer's share of the whole layer.
@@ -13,6 +13,12 @@ pub type Placement = List<Line>
 // How much of the layer was underwritten, out of `whole`.
 internal spec fn placed_units(lines: [Line]) -> Int { lines.sum(line => line.share.units) }
 
+// `part` is less than a peso above this line's exact share of `amount`, and less than two below it.
+// It can lose up to one when the lines' total is rounded down, and another when that's divided.
+internal spec fn Line.is_near_share(self, part: Int, amount: Int) -> Bool {
+  (part - 1) * whole < amount * @share.units < (part + 2) * whole
+}
+
 // Returns each line's part of an amount that's given for the whole layer.
 internal fn share_out(amount: Pesos, placement: Placement) -> List<Int> {
   spec placed = placed_units(placement)
@@ -24,9 +30,26 @@ internal fn share_out(amount: Pesos, placement: Placement) -> List<Int> {
   claim result.sum() * whole <= amount * placed < (result.sum() + 1) * whole
   claim result.sum() <= amount
 
-  // No line takes a whole peso more than its own share.
-  claim every i in 0..placement.size { (result[i] - 1) * whole < amount * placement[i].share.units }
+  // They divide that by their shares, so no line takes another's or escapes its own.
+  claim every i, line in placement {
+    is_in_proportion(result[i], result.sum(), line.share.units, placed)
+  }
+
+  claim every i, line in placement { line.is_near_share(result[i], amount) }
 
   shares = placement.map(line => line.share.units)
-  apportion(portion(amount, shares.sum(), whole), shares)
+  total = portion(amount, shares.sum(), whole)
+  parts = apportion(total, shares)
+  prove every i, line in placement { line.is_near_share(parts[i], amount) } by {
+    rounded_twice(line, parts[i], total, amount, placed)
+  }
+
+  parts
+}
+
+proof fn rounded_twice(line: Line, part: Int, total: Int, amount: Int, placed: Int) {
+  require line.share.units <= placed
+  require total * whole <= amount * placed < (total + 1) * whole
+  require is_in_proportion(part, total, line.share.units, placed)
+  claim line.is_near_share(part, amount)
 }

@@ -13,6 +13,11 @@ test "the unplaced share, and any fraction of a peso, is left out" {
   expect share_out(1000, []) == []
 }
 
+test "the two roundings can leave a line more than a peso below its exact share" {
+  // The exact shares are 3.05, 1.97 and 1.97, and the placed share is 6.99.
+  expect share_out(100, placed([3.05, 1.97, 1.97])) == [2, 2, 2]
+}
+
 test "a layer can't be placed more than once over" {
   lines: List<Line> = [
     Line { reinsurer: "A", share: 60 },
