@@ -65,18 +65,19 @@ fn charge(premium: Pesos, rate: Rate, restored: Pesos, limit: Limit) -> Pesos {
   Int(scaled / whole)
 }
 
+// `after` is where the year stands once the layer has borne `loss`. Only that loss is restored, the
+// year's last limit never is, and nothing is charged unless some cover is restored.
+pub spec fn AnnualTerms.leads_to(self, after: AnnualUse, loss: Int, limit: Limit) -> Bool {
+  restorable = limit * @reinstatements.size
+  after.used == @used + loss
+    and after.used + after.remaining == restorable + limit
+    and after.restored == min(@used + loss, restorable) - min(@used, restorable)
+    and after.premium == @price(loss, limit)
+    and (after.restored > 0 or after.premium == 0)
+}
+
 internal fn AnnualTerms.after(self, loss: Pesos, limit: Limit) -> AnnualUse {
-  spec restorable = limit * @reinstatements.size
-
-  claim result.used == @used + loss
-  claim result.used + result.remaining == restorable + limit
-  claim result.premium == @price(loss, limit)
-
-  // Only this earthquake's loss is restored, and the year's last limit never is.
-  claim result.restored == min(@used + loss, restorable) - min(@used, restorable)
-
-  // Nothing is charged unless some cover is restored.
-  claim result.restored > 0 or result.premium == 0
+  claim @leads_to(result, loss, limit)
 
   used = @used + loss
   var restored = 0, premium = 0

@@ -59,12 +59,11 @@ pub spec fn Cover.owes(self, losses: [Int], payouts: [Payout]) -> Bool {
   }
 }
 
-// Whatever the losses were, no layer is past its limit, and each is shared as it was placed.
+// Whatever the losses were, no layer is past its limit, each is shared as it was placed, and each
+// charges just for what it restores.
 pub spec fn Cover.allows(self, payouts: [Payout]) -> Bool {
   match self {
-    :quota_share(terms) => payouts.size == 1
-      and (if terms.event_limit is some(limit) { payouts[0].loss <= limit })
-      and payouts[0].is_shared_by(terms.placement)
+    :quota_share(terms) => payouts.size == 1 and terms.allows(payouts[0])
     :per_risk(tower) => payouts.size == tower.size
       and every k, layer in tower { layer.allows(payouts[k]) }
     :catastrophe(tower) => payouts.size == tower.size
@@ -75,6 +74,7 @@ pub spec fn Cover.allows(self, payouts: [Payout]) -> Bool {
 fn Cover.respond(self, losses: [Int]) -> Response {
   proved require every loss in losses { loss >= 0 }
   claim result.fits(losses) and @owes(losses, result.layers) and @allows(result.layers)
+  claim every payout in result.layers { payout.charges_only_for_use() }
 
   match self {
     :quota_share(terms) => terms.respond(losses)
@@ -105,6 +105,7 @@ internal fn Contract.apply(self, buildings: [Building], edit left: List<Int>) ->
   claim result.subject_loss <= (old left).sum()
   claim @cover.owes(@subject_losses(buildings, old left), result.layers)
   claim @cover.allows(result.layers)
+  claim every payout in result.layers { payout.charges_only_for_use() }
 
   losses = @subject_losses(buildings, left)
   Response { layers, by_building } = @cover.respond(losses)

@@ -39,19 +39,18 @@ pub spec fn Layer.spare_after(self, loss: Int) -> Int? {
   @limit * (terms.reinstatements.size + 1) - terms.used - loss
 }
 
-// The layer is within its limits, and is shared as it was placed.
+// The layer is within its limits, is shared as it was placed, and charges for what it restores.
 pub spec fn Layer.allows(self, payout: Payout) -> Bool {
   (if @event_limit is some(limit) { payout.loss <= limit })
     and (if @spare_after(payout.loss) is some(spare) { spare >= 0 })
     and payout.is_shared_by(@placement)
+    and @charges(payout)
 }
 
 // The year's record moves on by the layer's loss, and the premium is the price of restoring that.
 pub spec fn Layer.charges(self, payout: Payout) -> Bool {
   terms = @annual else return payout.annual is none
-  payout.annual is some(after)
-    and after.used == terms.used + payout.loss
-    and after.premium == terms.price(payout.loss, @limit)
+  payout.annual is some(after) and terms.leads_to(after, payout.loss, @limit)
 }
 
 // The layer bears all of `demand`, or else as much as a limit lets it.
@@ -59,7 +58,6 @@ pub spec fn Layer.owes(self, demand: Int, payout: Payout) -> Bool {
   @allows(payout)
     and payout.loss <= demand
     and (payout.loss == demand or @event_limit == payout.loss or @spare_after(payout.loss) == 0)
-    and @charges(payout)
 }
 
 // `demand` is the total of the earthquake's slices in this layer.

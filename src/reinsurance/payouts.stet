@@ -44,6 +44,13 @@ spec fn Payout.is_due(self, payment: Payment, line: Line, placed: Int) -> Bool {
     and line.is_near_share(payment.reinstatement_premium, @annual?.premium else 0)
 }
 
+// Whatever the terms, the insurer pays for no cover that this earthquake didn't use, or that isn't
+// restored.
+pub spec fn Payout.charges_only_for_use(self) -> Bool {
+  after = @annual else return @reinstatement_premium == 0
+  after.restored <= @loss and (after.restored > 0 or @reinstatement_premium == 0)
+}
+
 internal fn Payout.new(loss: Pesos, placement: Placement, annual: AnnualUse? = none) -> Payout {
   claim result.loss == loss and result.annual == annual and result.is_shared_by(placement)
 

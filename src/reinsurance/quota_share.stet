@@ -10,10 +10,18 @@ pub data QuotaShare {
   placement: Placement,
 }
 
+// The payout is within the event limit, is shared as it was placed, and has nothing to reinstate.
+pub spec fn QuotaShare.allows(self, payout: Payout) -> Bool {
+  (if @event_limit is some(limit) { payout.loss <= limit })
+    and payout.is_shared_by(@placement)
+    and payout.annual is none
+    and payout.reinstatement_premium == 0
+}
+
 // The payout is the cession of `total`, rounded down, or the event limit if that's less.
 pub spec fn QuotaShare.owes(self, total: Int, payout: Payout) -> Bool {
   ceded = total * @cession.units / whole
-  payout.loss == min(ceded, @event_limit else ceded) and payout.is_shared_by(@placement)
+  payout.loss == min(ceded, @event_limit else ceded) and @allows(payout)
 }
 
 internal fn QuotaShare.respond(self, losses: [Int]) -> Response {

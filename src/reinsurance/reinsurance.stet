@@ -72,6 +72,9 @@ pub fn settle(losses: Losses, program: Program) -> Settlement {
   // The insurer owes just the layers' premiums.
   claim result.reinstatement_premium
     == result.contracts.sum(outcome => outcome.layers.sum(layer => layer.reinstatement_premium))
+  claim every outcome in result.contracts {
+    every payout in outcome.layers { payout.charges_only_for_use() }
+  }
 
   // Each contract keeps to its limits and its placement, and sees no peso that's been recovered.
   claim result.contracts.size == program.contracts.size
