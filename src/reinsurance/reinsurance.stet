@@ -2,7 +2,7 @@
 // module that a caller needs to import, and `settle` is its only job.
 
 import json { Json }
-import ./accounts { by_reinsurer, payments_in }
+import ./accounts { by_reinsurer, lines_of, payments_in, premium_to, recovery_from }
 import ./annual
 import ./contracts
 import ./layers
@@ -72,8 +72,22 @@ pub fn settle(losses: Losses, program: Program) -> Settlement {
   // The insurer owes just the layers' premiums.
   claim result.reinstatement_premium
     == result.contracts.sum(outcome => outcome.layers.sum(layer => layer.reinstatement_premium))
+  claim result.reinstatement_premium
+    == result.reinsurers.values().sum(account => account.reinstatement_premium)
   claim every outcome in result.contracts {
     every payout in outcome.layers { payout.charges_only_for_use() }
+  }
+
+  // Each reinsurer that has a line has an account, which holds just what its own lines come to.
+  claim every name: Name {
+    result.reinsurers.has(name) == (lines_of(name, result.contracts) > 0)
+  }
+
+  claim every name: Name {
+    if result.reinsurers.get(name) is some(account) {
+      account.recovery == recovery_from(name, result.contracts)
+        and account.reinstatement_premium == premium_to(name, result.contracts)
+    }
   }
 
   // Each contract keeps to its limits and its placement, and sees no peso that's been recovered.
