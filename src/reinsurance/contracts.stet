@@ -6,7 +6,7 @@ import ./layers { Tower }
 import ./losses { Building }
 import ./money { Pesos }
 import ./names { Name, repeated_name }
-import ./payouts { Payout, Response }
+import ./payouts { Payout, Response, is_spread_by_loss }
 import ./quota_share { QuotaShare }
 import ./scope { Scope }
 
@@ -71,9 +71,18 @@ pub spec fn Cover.allows(self, payouts: [Payout]) -> Bool {
   }
 }
 
+// What the payouts recover is credited to the buildings whose losses called for it.
+pub spec fn Cover.spreads(self, credits: [Int], losses: [Int], payouts: [Payout]) -> Bool {
+  match self {
+    :quota_share(_) | :catastrophe(_) => is_spread_by_loss(credits, losses, payouts)
+    :per_risk(tower) => excess.is_spread_by_layer(credits, losses, tower, payouts)
+  }
+}
+
 fn Cover.respond(self, losses: [Int]) -> Response {
   proved require every loss in losses { loss >= 0 }
   claim result.fits(losses) and @owes(losses, result.layers) and @allows(result.layers)
+  claim @spreads(result.by_building, losses, result.layers)
   claim every payout in result.layers { payout.charges_only_for_use() }
 
   match self {

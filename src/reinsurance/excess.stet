@@ -1,28 +1,74 @@
 // Excess-of-loss covers, which pay the part of a loss that falls in their layers.
 
 import ./layers { Layer, Tower, top_of }
-import ./money { Pesos, apportion }
-import ./payouts { Payout, Response }
+import ./money { Pesos, apportion, least_part, most_part }
+import ./payouts { Payout, Response, is_spread_by_loss }
+
+spec fn within(layer: Layer, loss: Int) -> Int { min(max(loss - layer.attachment, 0), layer.limit) }
 
 // Each building's loss meets the layer by itself.
 internal spec fn per_risk_demand(layer: Layer, losses: [Int]) -> Int {
-  losses.sum(loss => min(max(loss - layer.attachment, 0), layer.limit))
+  losses.sum(loss => within(layer, loss))
+}
+
+// Each layer's recovery goes to the buildings in proportion to their losses within that layer, with
+// each part rounded one way or the other.
+internal spec fn is_spread_by_layer(
+  credits: [Int],
+  losses: [Int],
+  tower: [Layer],
+  payouts: [Payout],
+) -> Bool {
+  credits.size == losses.size and every i in 0..losses.size {
+    least_credit(losses[i], losses, tower, payouts)
+      <= credits[i]
+      <= most_credit(losses[i], losses, tower, payouts)
+  }
+}
+
+spec fn least_credit(loss: Int, losses: [Int], tower: [Layer], payouts: [Payout]) -> Int {
+  at = payouts.size - 1
+  if at < 0 or at >= tower.size { return 0 }
+  least_credit(loss, losses, tower, payouts[..at])
+    + least_part(payouts[at].recovery, within(tower[at], loss), per_risk_demand(tower[at], losses))
+}
+
+spec fn most_credit(loss: Int, losses: [Int], tower: [Layer], payouts: [Payout]) -> Int {
+  at = payouts.size - 1
+  if at < 0 or at >= tower.size { return 0 }
+  most_credit(loss, losses, tower, payouts[..at])
+    + most_part(payouts[at].recovery, within(tower[at], loss), per_risk_demand(tower[at], losses))
 }
 
 internal fn per_risk(tower: Tower, losses: [Int]) -> Response {
   proved require every loss in losses { loss >= 0 }
   claim result.fits(losses) and result.layers.size == tower.size
   claim every k, layer in tower { layer.owes(per_risk_demand(layer, losses), result.layers[k]) }
+  claim is_spread_by_layer(result.by_building, losses, tower, result.layers)
 
   var layers = List<Payout>(), by_building = List.filled(losses.size, 0)
   for at, layer in tower {
     invariant layers.size == at and by_building.size == losses.size
     invariant by_building.sum() == layers.sum(payout => payout.recovery)
     invariant every i in 0..losses.size { 0 <= by_building[i] <= min(losses[i], top_of(tower, at)) }
+    invariant every k in 0..at { tower[k].owes(per_risk_demand(tower[k], losses), layers[k]) }
+    invariant is_spread_by_layer(by_building, losses, tower, layers)
 
     slices = losses.map(loss => Int(layer.slice(loss)))
     payout = layer.pay(slices.sum())
-    for i, recovery in apportion(payout.recovery, slices) { by_building[i] += recovery }
+    prove slices.sum() == per_risk_demand(layer, losses)
+    spec earlier = by_building
+    parts = apportion(payout.recovery, slices)
+    for i, recovery in parts {
+      invariant by_building.size == losses.size
+      invariant by_building.sum() == earlier.sum() + parts[..i].sum()
+      invariant every j in 0..losses.size {
+        by_building[j] == earlier[j] + if j < i { parts[j] } else { 0 }
+      }
+
+      by_building[i] += recovery
+    }
+
     layers.push(payout)
   }
 
@@ -31,7 +77,7 @@ internal fn per_risk(tower: Tower, losses: [Int]) -> Response {
 
 // The buildings' losses meet the layer as one total.
 internal spec fn catastrophe_demand(layer: Layer, losses: [Int]) -> Int {
-  min(max(losses.sum() - layer.attachment, 0), layer.limit)
+  within(layer, losses.sum())
 }
 
 internal fn catastrophe(tower: Tower, losses: [Int]) -> Response {
@@ -40,6 +86,8 @@ internal fn catastrophe(tower: Tower, losses: [Int]) -> Response {
   claim every k, layer in tower {
     layer.owes(catastrophe_demand(layer, losses), result.layers[k])
   }
+
+  claim is_spread_by_loss(result.by_building, losses, result.layers)
 
   total = losses.sum()
   var layers = List<Payout>()

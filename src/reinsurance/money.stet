@@ -28,6 +28,15 @@ internal spec fn is_in_proportion(part: Int, amount: Int, weight: Int, total: In
   if total == 0 { part == 0 } else { (part - 1) * total < amount * weight < (part + 1) * total }
 }
 
+// The same share, rounded down and rounded up.
+internal spec fn least_part(amount: Int, weight: Int, total: Int) -> Int {
+  if total <= 0 { 0 } else { amount * weight / total }
+}
+
+internal spec fn most_part(amount: Int, weight: Int, total: Int) -> Int {
+  if total <= 0 { 0 } else { (amount * weight + total - 1) / total }
+}
+
 // Divides an amount in proportion to the weights, and loses no peso. The pesos that rounding leaves
 // over go to the parts that lost the most by it, and on a tie to the earlier one.
 internal fn apportion(amount: Pesos, weights: [Int]) -> List<Int> {
@@ -42,6 +51,9 @@ internal fn apportion(amount: Pesos, weights: [Int]) -> List<Int> {
   }
 
   claim every i in 0..weights.size { is_in_proportion(result[i], amount, weights[i], total) }
+  claim every i in 0..weights.size {
+    least_part(amount, weights[i], total) <= result[i] <= most_part(amount, weights[i], total)
+  }
 
   if amount == 0 { return List.filled(weights.size, 0) }
   decimal.split_by_weights(amount, weights) else panic("some weight is positive")

@@ -71,6 +71,14 @@ internal fn Payout.new(loss: Pesos, placement: Placement, annual: AnnualUse? = n
 // What a contract's layers pay, and which buildings they pay it for.
 internal data Response { layers: List<Payout>, by_building: List<Int> }
 
+// Each building's credit is its part of what the layers pay together, in proportion to its loss.
+internal spec fn is_spread_by_loss(credits: [Int], losses: [Int], payouts: [Payout]) -> Bool {
+  recovery = payouts.sum(payout => payout.recovery)
+  credits.size == losses.size and every i in 0..losses.size {
+    is_in_proportion(credits[i], recovery, losses[i], losses.sum())
+  }
+}
+
 // The buildings are credited with just what the layers pay, and none with more than its loss.
 internal spec fn Response.fits(self, losses: [Int]) -> Bool {
   @by_building.sum() == @layers.sum(layer => layer.recovery)

@@ -1,7 +1,7 @@
 // A quota share, which takes a percentage of every loss.
 
 import ./money { Pesos, Share, apportion, portion, whole }
-import ./payouts { Payout, Response }
+import ./payouts { Payout, Response, is_spread_by_loss }
 import ./placement { Placement }
 
 pub data QuotaShare {
@@ -28,6 +28,7 @@ internal fn QuotaShare.respond(self, losses: [Int]) -> Response {
   proved require every loss in losses { loss >= 0 }
   claim result.fits(losses)
   claim result.layers.size == 1 and @owes(losses.sum(), result.layers[0])
+  claim is_spread_by_loss(result.by_building, losses, result.layers)
 
   ceded = portion(losses.sum(), @cession.units, whole)
   payout = Payout(min(ceded, @event_limit else ceded), @placement)
