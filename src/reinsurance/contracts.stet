@@ -93,6 +93,31 @@ fn Cover.respond(self, losses: [Int]) -> Response {
 }
 
 // Each building's loss as this contract sees it, which is nothing if it's out of scope.
+spec fn Contract.sees(self, buildings: [Building], left: [Int]) -> [Int] {
+  range_list(0, min(buildings.size, left.size))
+    .map(i => if @scope.covers(buildings[i]) { left[i] } else { 0 })
+}
+
+// Given what's left of each building's loss `before` it, this contract pays all that it owes, and
+// leaves the rest `after` it.
+pub spec fn Contract.settles(
+  self,
+  buildings: [Building],
+  before: [Int],
+  outcome: Outcome,
+  after: [Int],
+) -> Bool {
+  if before.size != buildings.size or after.size != buildings.size { return false }
+  losses = @sees(buildings, before)
+  credits = range_list(0, buildings.size).map(i => before[i] - after[i])
+  outcome.contract == @name
+    and outcome.subject_loss == losses.sum()
+    and outcome.recovery == before.sum() - after.sum()
+    and (every i in 0..buildings.size { 0 <= credits[i] <= losses[i] })
+    and @cover.owes(losses, outcome.layers)
+    and @cover.spreads(credits, losses, outcome.layers)
+}
+
 internal fn Contract.subject_losses(self, buildings: [Building], left: [Int]) -> List<Int> {
   proved require left.size == buildings.size
   claim result.size == left.size
@@ -114,11 +139,35 @@ internal fn Contract.apply(self, buildings: [Building], edit left: List<Int>) ->
   claim result.subject_loss <= (old left).sum()
   claim @cover.owes(@subject_losses(buildings, old left), result.layers)
   claim @cover.allows(result.layers)
+  claim @settles(buildings, old left, result, left)
   claim every payout in result.layers { payout.charges_only_for_use() }
 
   losses = @subject_losses(buildings, left)
   Response { layers, by_building } = @cover.respond(losses)
   for i, recovery in by_building { left[i] -= recovery }
+  prove losses == @sees(buildings, old left)
+  prove by_building == range_list(0, buildings.size).map(i => (old left)[i] - left[i])
 
   Outcome { contract: @name, subject_loss: losses.sum(), recovery: by_building.sum(), layers }
+}
+
+// What's left of each building's loss at the start, and then after each contract.
+pub spec data Trail { left: List<List<Int>> }
+
+// The trail leads from the original losses to `retained`. Each contract along it is handed just
+// what the one before it left, and pays all that it owes on that.
+pub spec fn Trail.follows(
+  self,
+  contracts: [Contract],
+  buildings: [Building],
+  outcomes: [Outcome],
+  retained: [Int],
+) -> Bool {
+  outcomes.size == contracts.size
+    and @left.size == contracts.size + 1
+    and @left[0] == buildings.map(building => Int(building.loss))
+    and @left[contracts.size] == retained
+    and every k, contract in contracts {
+      contract.settles(buildings, @left[k], outcomes[k], @left[k + 1])
+    }
 }

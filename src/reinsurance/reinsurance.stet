@@ -4,7 +4,7 @@
 import json { Json }
 import ./accounts { by_reinsurer, lines_of, payments_in, premium_to, recovery_from }
 import ./annual
-import ./contracts
+import ./contracts { Trail }
 import ./layers
 import ./losses
 import ./money
@@ -97,6 +97,12 @@ pub fn settle(losses: Losses, program: Program) -> Settlement {
     outcome.subject_loss + result.contracts[..k].sum(earlier => earlier.recovery) <= result.loss
   }
 
+  // The contracts apply in order, and each pays all that it owes on just what the earlier ones
+  // left.
+  claim any trail: Trail {
+    trail.follows(program.contracts, buildings, result.contracts, result.retained_by_building)
+  }
+
   // No building recovers more than it lost, and one that no contract covers recovers nothing.
   claim result.retained_by_building.size == buildings.size
   claim every i in 0..buildings.size { 0 <= result.retained_by_building[i] <= buildings[i].loss }
@@ -106,12 +112,17 @@ pub fn settle(losses: Losses, program: Program) -> Settlement {
   }
 
   var left = losses.buildings.map(building => Int(building.loss)), outcomes = List<Outcome>()
+  spec var trail = Trail { left: [left] }
   for at, contract in program.contracts {
     invariant left.sum() + outcomes.sum(outcome => outcome.recovery) == losses.total
     invariant outcomes.size == at
+    invariant trail.follows(program.contracts[..at], buildings, outcomes, left)
 
     outcomes.push(contract.apply(losses.buildings, edit left))
+    spec trail = Trail { left: trail.left + [left] }
   }
+
+  prove trail.follows(program.contracts, buildings, outcomes, left)
 
   payments = payments_in(outcomes)
   Settlement {
