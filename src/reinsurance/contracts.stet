@@ -137,6 +137,11 @@ internal fn Contract.apply(self, buildings: [Building], edit left: List<Int>) ->
   claim result.recovery == result.layers.sum(layer => layer.recovery)
   claim result.subject_loss == @subject_losses(buildings, old left).sum()
   claim result.subject_loss <= (old left).sum()
+  claim if buildings.all(building => @scope.covers(building)) {
+    result.subject_loss == (old left).sum()
+  }
+
+  claim result.recovery + result.layers.sum(layer => layer.unplaced) <= result.subject_loss
   claim @cover.owes(@subject_losses(buildings, old left), result.layers)
   claim @cover.allows(result.layers)
   claim @settles(buildings, old left, result, left)

@@ -51,12 +51,15 @@ internal fn per_risk(tower: Tower, losses: [Int]) -> Response {
     invariant layers.size == at and by_building.size == losses.size
     invariant by_building.sum() == layers.sum(payout => payout.recovery)
     invariant every i in 0..losses.size { 0 <= by_building[i] <= min(losses[i], top_of(tower, at)) }
+    invariant by_building.sum() + layers.sum(payout => payout.unplaced)
+      <= total_below(losses, top_of(tower, at))
     invariant every k in 0..at { tower[k].owes(per_risk_demand(tower[k], losses), layers[k]) }
     invariant is_spread_by_layer(by_building, losses, tower, layers)
 
     slices = losses.map(loss => Int(layer.slice(loss)))
     payout = layer.pay(slices.sum())
     prove slices.sum() == per_risk_demand(layer, losses)
+    proof reaches_higher(losses, top_of(tower, at), layer)
     spec earlier = by_building
     parts = apportion(payout.recovery, slices)
     for i, recovery in parts {
@@ -73,6 +76,19 @@ internal fn per_risk(tower: Tower, losses: [Int]) -> Response {
   }
 
   Response { layers, by_building }
+}
+
+// How much of the losses lies in the first `top` pesos of each.
+spec fn total_below(losses: [Int], top: Int) -> Int {
+  claim result <= losses.sum()
+
+  losses.sum(loss => min(loss, top))
+}
+
+proof fn reaches_higher(losses: [Int], top: Int, layer: Layer) {
+  require top <= layer.attachment
+  claim total_below(losses, top) + per_risk_demand(layer, losses)
+    <= total_below(losses, layer.attachment + layer.limit)
 }
 
 // The buildings' losses meet the layer as one total.
@@ -93,7 +109,8 @@ internal fn catastrophe(tower: Tower, losses: [Int]) -> Response {
   var layers = List<Payout>()
   for at, layer in tower {
     invariant layers.size == at
-    invariant layers.sum(payout => payout.recovery) <= min(total, top_of(tower, at))
+    invariant layers.sum(payout => payout.recovery) + layers.sum(payout => payout.unplaced)
+      <= min(total, top_of(tower, at))
 
     layers.push(layer.pay(layer.slice(total)))
   }

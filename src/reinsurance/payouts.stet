@@ -79,9 +79,11 @@ internal spec fn is_spread_by_loss(credits: [Int], losses: [Int], payouts: [Payo
   }
 }
 
-// The buildings are credited with just what the layers pay, and none with more than its loss.
+// The buildings are credited with just what the layers pay, and none with more than its loss. The
+// losses also have room for what the layers leave unplaced.
 internal spec fn Response.fits(self, losses: [Int]) -> Bool {
   @by_building.sum() == @layers.sum(layer => layer.recovery)
+    and @by_building.sum() + @layers.sum(layer => layer.unplaced) <= losses.sum()
     and @by_building.size == losses.size
     and every i in 0..losses.size { 0 <= @by_building[i] <= losses[i] }
 }

@@ -103,6 +103,18 @@ pub fn settle(losses: Losses, program: Program) -> Settlement {
     trail.follows(program.contracts, buildings, result.contracts, result.retained_by_building)
   }
 
+  // No peso is hidden from a contract that covers every building.
+  claim every k, outcome in result.contracts {
+    if buildings.all(building => program.contracts[k].scope.covers(building)) {
+      outcome.subject_loss + result.contracts[..k].sum(earlier => earlier.recovery) == result.loss
+    }
+  }
+
+  // A contract's layers never bear the same peso, so none pays for what's unplaced in another.
+  claim every outcome in result.contracts {
+    outcome.recovery + outcome.layers.sum(layer => layer.unplaced) <= outcome.subject_loss
+  }
+
   // No building recovers more than it lost, and one that no contract covers recovers nothing.
   claim result.retained_by_building.size == buildings.size
   claim every i in 0..buildings.size { 0 <= result.retained_by_building[i] <= buildings[i].loss }
