@@ -85,6 +85,9 @@ internal fn payments_in(outcomes: [Outcome]) -> List<Payment> {
 
 // The reinsurers are in the order that they first appear.
 internal fn by_reinsurer(payments: [Payment]) -> Accounts {
+  proved require payments.sum(each => each.recovery) <= Int.max_value()
+  proved require payments.sum(each => each.reinstatement_premium) <= Int.max_value()
+  claim never panics
   claim result.values().sum(account => account.recovery) == payments.sum(each => each.recovery)
   claim result.values().sum(account => account.reinstatement_premium)
     == payments.sum(each => each.reinstatement_premium)

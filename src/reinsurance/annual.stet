@@ -25,15 +25,29 @@ internal fn AnnualTerms.annual_limit(self, limit: Limit) -> i128 {
 }
 
 internal fn AnnualTerms.remaining(self, limit: Limit) -> Pesos {
+  proved require @used <= limit * (@reinstatements.size + 1) <= Int.max_value()
+  claim never panics
   claim result + @used == limit * (@reinstatements.size + 1)
 
   Int(@annual_limit(limit)) - @used
 }
 
-// What all the reinstatements would cost together. It's none if that's too large to hold.
+// What all the reinstatements would cost together.
+pub spec fn AnnualTerms.full_price(self) -> Int {
+  claim result >= 0
+
+  @reinstatements.sum(rate => @premium * rate.units / whole)
+}
+
+// The same, or none if that's too large to hold.
 internal fn AnnualTerms.most_premium(self) -> Int? {
+  claim (result is none) == (@full_price() > Int.max_value())
+  claim if result is some(most) { most == @full_price() }
+
   var total = 0
-  for rate in @reinstatements {
+  for k, rate in @reinstatements {
+    invariant total == @reinstatements[..k].sum(done => @premium * done.units / whole)
+
     total = try total.checked_add(try @premium.mul_div(rate.units, whole, :floor))
   }
 
@@ -55,6 +69,9 @@ pub spec fn AnnualTerms.price(self, loss: Int, limit: Limit) -> Int {
 
 fn charge(premium: Pesos, rate: Rate, restored: Pesos, limit: Limit) -> Pesos {
   require restored <= limit
+  proved require premium * rate.units / whole <= Int.max_value()
+  claim never panics
+  claim result <= premium * rate.units / whole
   claim result == premium * rate.units * restored / limit / whole
 
   // The product of all three may not fit an i128, so the quotient and remainder are scaled apart.
@@ -77,12 +94,25 @@ pub spec fn AnnualTerms.leads_to(self, after: AnnualUse, loss: Int, limit: Limit
 }
 
 internal fn AnnualTerms.after(self, loss: Pesos, limit: Limit) -> AnnualUse {
+  proved require @used + loss <= limit * (@reinstatements.size + 1) <= Int.max_value()
+  proved require @full_price() <= Int.max_value()
+  claim never panics
   claim @leads_to(result, loss, limit)
+  claim result.premium <= @full_price()
 
   used = @used + loss
   var restored = 0, premium = 0
   for k, rate in @reinstatements {
+    invariant restored == min(used, k * limit) - min(@used, k * limit)
+    invariant restored > 0 or premium == 0
+    invariant premium == range_list(0, k).sum(j => {
+      @premium * @reinstatements[j].units * @restored_by(j, loss, limit) / limit / whole
+    })
+
+    invariant premium <= @reinstatements[..k].sum(done => @premium * done.units / whole)
+
     amount = max(min(used, (k + 1) * limit) - max(@used, k * limit), 0)
+    prove amount == @restored_by(k, loss, limit)
     restored += amount
     premium += charge(@premium, rate, amount, limit)
   }

@@ -24,12 +24,29 @@ pub data Program { contracts: List<Contract> }
 
 pub Program is Json
 
+// The most that it could charge to restore cover.
+pub spec fn Cover.full_price(self) -> Int {
+  claim result >= 0
+
+  match self {
+    :quota_share(_) => 0
+    :per_risk(tower) | :catastrophe(tower) => tower.sum(layer => layer.full_price())
+  }
+}
+
 // If this is true, then no premium overflows, and nor does a total of them, whatever the losses.
 fn premiums_fit(contracts: [Contract]) -> Bool {
+  claim result == (contracts.sum(contract => contract.cover.full_price()) <= Int.max_value())
+
   var total = 0
-  for contract in contracts {
+  for at, contract in contracts {
+    invariant total == contracts[..at].sum(done => done.cover.full_price())
+
     (:per_risk(tower) | :catastrophe(tower)) = contract.cover else continue
-    for layer in tower {
+    spec earlier = total
+    for k, layer in tower {
+      invariant total == earlier + tower[..k].sum(done => done.full_price())
+
       terms = layer.annual else continue
       most = terms.most_premium() else return false
       total = total.checked_add(most) else return false
@@ -81,6 +98,10 @@ pub spec fn Cover.spreads(self, credits: [Int], losses: [Int], payouts: [Payout]
 
 fn Cover.respond(self, losses: [Int]) -> Response {
   proved require every loss in losses { loss >= 0 }
+  proved require losses.sum() <= Int.max_value()
+  proved require @full_price() <= Int.max_value()
+  claim never panics
+  claim result.layers.sum(payout => payout.reinstatement_premium) <= @full_price()
   claim result.fits(losses) and @owes(losses, result.layers) and @allows(result.layers)
   claim @spreads(result.by_building, losses, result.layers)
   claim every payout in result.layers { payout.charges_only_for_use() }
@@ -131,6 +152,9 @@ internal fn Contract.subject_losses(self, buildings: [Building], left: [Int]) ->
 // Takes what this contract pays out of `left`, which is what remains of each building's loss.
 internal fn Contract.apply(self, buildings: [Building], edit left: List<Int>) -> Outcome {
   proved require left.size == buildings.size and every loss in left { loss >= 0 }
+  proved require left.sum() <= Int.max_value() and @cover.full_price() <= Int.max_value()
+  claim never panics
+  claim result.layers.sum(payout => payout.reinstatement_premium) <= @cover.full_price()
   claim left.size == buildings.size and every i in 0..left.size { 0 <= left[i] <= (old left)[i] }
   claim every i in 0..left.size { @scope.covers(buildings[i]) or left[i] == (old left)[i] }
   claim left.sum() + result.recovery == (old left).sum()
@@ -148,6 +172,8 @@ internal fn Contract.apply(self, buildings: [Building], edit left: List<Int>) ->
   claim every payout in result.layers { payout.charges_only_for_use() }
 
   losses = @subject_losses(buildings, left)
+  prove every i in 0..losses.size { 0 <= losses[i] <= left[i] }
+  prove losses.sum() <= left.sum()
   Response { layers, by_building } = @cover.respond(losses)
   for i, recovery in by_building { left[i] -= recovery }
   prove losses == @sees(buildings, old left)

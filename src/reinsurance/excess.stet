@@ -42,6 +42,11 @@ spec fn most_credit(loss: Int, losses: [Int], tower: [Layer], payouts: [Payout])
 
 internal fn per_risk(tower: Tower, losses: [Int]) -> Response {
   proved require every loss in losses { loss >= 0 }
+  proved require losses.sum() <= Int.max_value()
+  proved require tower.sum(layer => layer.full_price()) <= Int.max_value()
+  claim never panics
+  claim result.layers.sum(payout => payout.reinstatement_premium)
+    <= tower.sum(layer => layer.full_price())
   claim result.fits(losses) and result.layers.size == tower.size
   claim every k, layer in tower { layer.owes(per_risk_demand(layer, losses), result.layers[k]) }
   claim is_spread_by_layer(result.by_building, losses, tower, result.layers)
@@ -53,10 +58,14 @@ internal fn per_risk(tower: Tower, losses: [Int]) -> Response {
     invariant every i in 0..losses.size { 0 <= by_building[i] <= min(losses[i], top_of(tower, at)) }
     invariant by_building.sum() + layers.sum(payout => payout.unplaced)
       <= total_below(losses, top_of(tower, at))
+    invariant layers.sum(payout => payout.reinstatement_premium)
+      <= tower[..at].sum(done => done.full_price())
     invariant every k in 0..at { tower[k].owes(per_risk_demand(tower[k], losses), layers[k]) }
     invariant is_spread_by_layer(by_building, losses, tower, layers)
 
     slices = losses.map(loss => Int(layer.slice(loss)))
+    prove every i in 0..losses.size { 0 <= slices[i] <= losses[i] }
+    prove slices.sum() <= losses.sum()
     payout = layer.pay(slices.sum())
     prove slices.sum() == per_risk_demand(layer, losses)
     proof reaches_higher(losses, top_of(tower, at), layer)
@@ -98,6 +107,11 @@ internal spec fn catastrophe_demand(layer: Layer, losses: [Int]) -> Int {
 
 internal fn catastrophe(tower: Tower, losses: [Int]) -> Response {
   proved require every loss in losses { loss >= 0 }
+  proved require losses.sum() <= Int.max_value()
+  proved require tower.sum(layer => layer.full_price()) <= Int.max_value()
+  claim never panics
+  claim result.layers.sum(payout => payout.reinstatement_premium)
+    <= tower.sum(layer => layer.full_price())
   claim result.fits(losses) and result.layers.size == tower.size
   claim every k, layer in tower {
     layer.owes(catastrophe_demand(layer, losses), result.layers[k])
@@ -109,6 +123,8 @@ internal fn catastrophe(tower: Tower, losses: [Int]) -> Response {
   var layers = List<Payout>()
   for at, layer in tower {
     invariant layers.size == at
+    invariant layers.sum(payout => payout.reinstatement_premium)
+      <= tower[..at].sum(done => done.full_price())
     invariant layers.sum(payout => payout.recovery) + layers.sum(payout => payout.unplaced)
       <= min(total, top_of(tower, at))
 
@@ -116,6 +132,8 @@ internal fn catastrophe(tower: Tower, losses: [Int]) -> Response {
   }
 
   // Apportioning each layer by itself could round a small building up past its loss.
+  prove every payout in layers { payout.recovery >= 0 and payout.unplaced >= 0 }
+  prove layers.sum(payout => payout.recovery) <= total
   by_building = apportion(layers.sum(payout => payout.recovery), losses)
   Response { layers, by_building }
 }

@@ -60,9 +60,19 @@ pub spec fn Layer.owes(self, demand: Int, payout: Payout) -> Bool {
     and (payout.loss == demand or @event_limit == payout.loss or @spare_after(payout.loss) == 0)
 }
 
+// The most that it could charge to restore cover.
+pub spec fn Layer.full_price(self) -> Int {
+  claim result >= 0
+
+  if @annual is some(terms) { terms.full_price() } else { 0 }
+}
+
 // `demand` is the total of the earthquake's slices in this layer.
 internal fn Layer.pay(self, demand: Pesos) -> Payout {
+  proved require @full_price() <= Int.max_value()
+  claim never panics
   claim @owes(demand, result)
+  claim result.reinstatement_premium <= @full_price()
 
   within_event = min(demand, @event_limit else demand)
   terms = @annual else return Payout(within_event, @placement)

@@ -26,6 +26,8 @@ pub spec fn QuotaShare.owes(self, total: Int, payout: Payout) -> Bool {
 
 internal fn QuotaShare.respond(self, losses: [Int]) -> Response {
   proved require every loss in losses { loss >= 0 }
+  proved require losses.sum() <= Int.max_value()
+  claim never panics
   claim result.fits(losses)
   claim result.layers.size == 1 and @owes(losses.sum(), result.layers[0])
   claim is_spread_by_loss(result.by_building, losses, result.layers)

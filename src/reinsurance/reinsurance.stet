@@ -59,6 +59,9 @@ pub Settlement is Json
 pub fn settle(losses: Losses, program: Program) -> Settlement {
   spec buildings = losses.buildings
 
+  claim never panics
+  claim terminates
+
   // Recoveries and the retained loss add up to the original loss, however they're itemized.
   claim result.loss == buildings.sum(building => building.loss)
   claim result.recovery + result.retained == result.loss
@@ -128,6 +131,8 @@ pub fn settle(losses: Losses, program: Program) -> Settlement {
   for at, contract in program.contracts {
     invariant left.sum() + outcomes.sum(outcome => outcome.recovery) == losses.total
     invariant outcomes.size == at
+    invariant outcomes.sum(outcome => outcome.layers.sum(layer => layer.reinstatement_premium))
+      <= program.contracts[..at].sum(done => done.cover.full_price())
     invariant trail.follows(program.contracts[..at], buildings, outcomes, left)
 
     outcomes.push(contract.apply(losses.buildings, edit left))
@@ -137,6 +142,11 @@ pub fn settle(losses: Losses, program: Program) -> Settlement {
   prove trail.follows(program.contracts, buildings, outcomes, left)
 
   payments = payments_in(outcomes)
+  prove every loss in left { loss >= 0 }
+  prove left.sum() >= 0
+  prove outcomes.sum(outcome => outcome.recovery)
+    == outcomes.sum(outcome => outcome.layers.sum(layer => layer.recovery))
+  prove payments.sum(payment => payment.recovery) <= losses.total
   Settlement {
     loss: losses.total,
     recovery: outcomes.sum(outcome => outcome.recovery),
