@@ -3,12 +3,13 @@
 
 import random
 import ./accounts { Account }
-import ./annual { AnnualTerms, Rate }
-import ./contracts { Contract, Cover, Program }
+import ./annual { AnnualTerms, AnnualUse, Rate }
+import ./contracts { Contract, Cover, Outcome, Program }
 import ./layers { Layer }
 import ./losses { Building, Losses, Occupancy, Region }
 import ./money { Pesos, Share }
 import ./names { Name }
+import ./payouts { Payment, Payout }
 import ./placement { Line }
 import ./quota_share { QuotaShare }
 import ./scope { Scope }
@@ -111,7 +112,7 @@ fn pesos_within(layer: Layer, loss: Int) -> Int {
   count
 }
 
-data Borne { loss: Int, premium: Int = 0, used: Pesos? = none }
+data Borne { loss: Int, annual: AnnualUse? = none }
 
 fn bear(layer: Layer, demand: Int) -> Borne {
   wanted = if layer.event_limit is some(limit) and limit < demand { limit } else { demand }
@@ -129,28 +130,84 @@ fn bear(layer: Layer, demand: Int) -> Borne {
     premium += terms.premium * rate.units * restored[turn] / (layer.limit * hundred_percent)
   }
 
-  Borne { loss: used - terms.used, premium, used }
+  remaining = layer.limit * (restored.size + 1) - used
+  annual = AnnualUse { used, remaining, restored: restored.sum(), premium }
+  Borne { loss: used - terms.used, annual }
+}
+
+// A Payout's fields, since only its own module can build one.
+data LayerEntry {
+  loss: Int,
+  recovery: Int,
+  unplaced: Int,
+  reinstatement_premium: Int,
+  payments: List<Payment>,
+  annual: AnnualUse?,
+}
+
+data ContractEntry { name: Text, subject_loss: Int, recovery: Int, layers: List<LayerEntry> }
+
+fn layer_entry(payout: Payout) -> LayerEntry {
+  LayerEntry {
+    loss: payout.loss,
+    recovery: payout.recovery,
+    unplaced: payout.unplaced,
+    reinstatement_premium: payout.reinstatement_premium,
+    payments: payout.payments,
+    annual: payout.annual,
+  }
+}
+
+fn contract_entry(outcome: Outcome) -> ContractEntry {
+  ContractEntry {
+    name: outcome.contract,
+    subject_loss: outcome.subject_loss,
+    recovery: outcome.recovery,
+    layers: outcome.layers.map(layer_entry),
+  }
 }
 
 data Books {
   left: List<Int>,
-  // Each one's loss, unplaced part and use for the year.
-  layers: List<(Pesos, Pesos, Pesos?)> = [],
-  accounts: Map<Text, (Int, Int)> = Map(),  // Each reinsurer's recovery and premium.
+  contracts: List<ContractEntry> = [],
+  accounts: Map<Name, Account> = Map(),
 }
 
-// Returns what the reinsurers pay.
+// Enters a layer under the latest contract, and returns what its reinsurers pay.
 fn Books.charge(edit self, borne: Borne, lines: [Line]) -> Int {
   weights = lines.map(line => line.share.units)
-  recoveries = deal(borne.loss * weights.sum() / hundred_percent, weights)
-  premiums = deal(borne.premium * weights.sum() / hundred_percent, weights)
+  recovery = borne.loss * weights.sum() / hundred_percent
+  premium = (borne.annual?.premium else 0) * weights.sum() / hundred_percent
+  (recoveries, premiums) = (deal(recovery, weights), deal(premium, weights))
+
+  var payments = List<Payment>()
   for i, line in lines {
-    (recovery, premium) = @accounts.get(line.reinsurer) else (0, 0)
-    @accounts[line.reinsurer] = (recovery + recoveries[i], premium + premiums[i])
+    before = @accounts.get(line.reinsurer) else Account {}
+    @accounts[line.reinsurer] = Account {
+      recovery: before.recovery + recoveries[i],
+      reinstatement_premium: before.reinstatement_premium + premiums[i],
+    }
+
+    payments.push(Payment {
+      reinsurer: line.reinsurer,
+      share: line.share,
+      recovery: recoveries[i],
+      reinstatement_premium: premiums[i],
+    })
   }
 
-  @layers.push((borne.loss, borne.loss - recoveries.sum(), borne.used))
-  recoveries.sum()
+  edit contract = @contracts[@contracts.size - 1]
+  contract.recovery += recovery
+  contract.layers.push(LayerEntry {
+    loss: borne.loss,
+    recovery,
+    unplaced: borne.loss - recovery,
+    reinstatement_premium: premium,
+    payments,
+    annual: borne.annual,
+  })
+
+  recovery
 }
 
 fn Books.credit(edit self, amount: Int, weights: [Int]) {
@@ -162,6 +219,13 @@ fn Books.apply(edit self, contract: Contract, buildings: [Building]) {
   for i, building in buildings {
     if not is_in_scope(contract.scope, building) { seen[i] = 0 }
   }
+
+  @contracts.push(ContractEntry {
+    name: contract.name,
+    subject_loss: seen.sum(),
+    recovery: 0,
+    layers: [],
+  })
 
   match contract.cover {
     :quota_share(terms) => {
@@ -186,6 +250,23 @@ fn Books.apply(edit self, contract: Contract, buildings: [Building]) {
   }
 }
 
+// Compares every field of the settlement.
+fn expect_as_modeled(losses: Losses, program: Program) {
+  var books = Books { left: losses.buildings.map(building => Int(building.loss)) }
+  loss = books.left.sum()
+  for contract in program.contracts { books.apply(contract, losses.buildings) }
+
+  actual = settle(losses, program)
+  expect actual.contracts.map(contract_entry) == books.contracts
+  expect actual.retained_by_building == books.left
+  expect actual.reinsurers == books.accounts and actual.reinsurers.keys() == books.accounts.keys()
+
+  accounts = books.accounts.values()
+  expect actual.loss == loss and actual.retained == books.left.sum()
+  expect actual.recovery == accounts.sum(account => account.recovery)
+  expect actual.reinstatement_premium == accounts.sum(account => account.reinstatement_premium)
+}
+
 test "a settlement matches the model" (seed: u64) {
   var rng = random.new(seed)
   buildings = List.filled_by(rng.below(8), i => Building {
@@ -201,16 +282,5 @@ test "a settlement matches the model" (seed: u64) {
     cover: draw_cover(edit rng),
   })
 
-  var books = Books { left: buildings.map(building => Int(building.loss)) }
-  for contract in contracts { books.apply(contract, buildings) }
-
-  actual = settle(Losses(buildings), Program { contracts })
-  expect actual.retained_by_building == books.left
-  expect actual.reinsurers.size == books.accounts.size
-  for name, (recovery, premium) in books.accounts {
-    expect actual.reinsurers.get(name) == Account { recovery, reinstatement_premium: premium }
-  }
-
-  payouts = actual.contracts.flat_map(outcome => outcome.layers)
-  expect payouts.map(payout => (payout.loss, payout.unplaced, payout.annual?.used)) == books.layers
+  expect_as_modeled(Losses(buildings), Program { contracts })
 }
