@@ -1,83 +1,38 @@
 // Compares `settle` with a slow model, which walks through each loss a peso at a time. The model
 // uses the library's input types, and none of its calculations.
 
+import big
 import random
 import ./accounts { Account }
-import ./annual { AnnualTerms, AnnualUse, Rate }
-import ./contracts { Contract, Cover, Outcome, Program }
+import ./annual { AnnualUse }
+import ./contracts { Contract, Outcome, Program }
+import ./draws
 import ./layers { Layer }
-import ./losses { Building, Losses, Occupancy, Region }
-import ./money { Pesos, Share }
+import ./losses { Building, Losses }
+import ./money { Pesos }
 import ./names { Name }
 import ./payouts { Payment, Payout }
 import ./placement { Line }
-import ./quota_share { QuotaShare }
+import ./samples { house }
 import ./scope { Scope }
 import ./reinsurance { settle }
 
 const hundred_percent = 100_000_000
-const regions: [Region] = [:maule, :biobio]
-const occupancies: [Occupancy] = [:residential, :industrial]
-const reinsurers: [Str] = ["A", "B", "C"]
-const shares: [Share] = [10, 25, 33.333333, 50, 100]
-const rates: [Rate] = [0, 37.5, 100, 150]
 
-// The inputs are small, so that thresholds, limits and ties are often met.
-fn draw_scope(edit rng: random.Rng) -> Scope {
-  var scope = Scope {}
-  if rng.below(4) == 0 { scope.regions = Set.of([regions[rng.below(2)]]) }
-  if rng.below(4) == 0 { scope.occupancies = Set.of([occupancies[rng.below(2)]]) }
-  if rng.below(6) == 0 {
-    scope.buildings = Set<Name>.of(["b{rng.below(3)}", "b{rng.below(8)}"])
-  }
+// Real amounts are too large to walk, so for those each walk takes a stride. The small cases run
+// both ways, which checks the strides.
+type Pace = by_peso | by_stride
 
-  if rng.below(6) == 0 { scope.excluded_buildings.add("b{rng.below(4)}") }
-  scope
+// The product of the factors over that of the divisors, rounded down, however large either is.
+fn ratio(factors: [Int], divisors: [Int]) -> Int {
+  division = product(factors).div_rem_floor(product(divisors)) else panic("no divisor is 0")
+  division.quotient.to_int() else panic("every amount in a settlement fits")
 }
 
-fn draw_lines(edit rng: random.Rng) -> List<Line> {
-  var lines = List<Line>(), placed = 0
-  for _ in 0..rng.below(5) {
-    share = shares[rng.below(shares.size)]
-    if placed + share.units > hundred_percent { continue }
-    placed += share.units
-    lines.push(Line { reinsurer: reinsurers[rng.below(3)], share })
-  }
-
-  lines
-}
-
-fn draw_tower(edit rng: random.Rng) -> List<Layer> {
-  var tower = List<Layer>(), top = 0
-  for _ in 0..rng.below(4) {
-    attachment = top + rng.below(2) * rng.below(30)
-    limit = 1 + rng.below(30)
-    top = attachment + limit
-    reinstatements = List.filled_by(rng.below(4), _ => rates[rng.below(rates.size)])
-    used = rng.below(limit * (reinstatements.size + 1) + 1)
-    annual = AnnualTerms { premium: rng.below(200), reinstatements, used }
-    tower.push(Layer {
-      attachment,
-      limit,
-      event_limit: if rng.below(3) == 0 { rng.below(50) } else { none },
-      annual: if rng.below(4) == 0 { none } else { annual },
-      placement: draw_lines(edit rng),
-    })
-  }
-
-  tower
-}
-
-fn draw_cover(edit rng: random.Rng) -> Cover {
-  match rng.below(3) {
-    0 => :per_risk(draw_tower(edit rng))
-    1 => :catastrophe(draw_tower(edit rng))
-    else => :quota_share(QuotaShare {
-      cession: shares[rng.below(shares.size)],
-      event_limit: if rng.below(3) == 0 { rng.below(50) } else { none },
-      placement: draw_lines(edit rng),
-    })
-  }
+fn product(factors: [Int]) -> big.Integer {
+  var result = big.Integer.from_int(1)
+  for factor in factors { result = result.mul_int(factor) }
+  result
 }
 
 fn is_in_scope(scope: Scope, building: Building) -> Bool {
@@ -88,12 +43,17 @@ fn is_in_scope(scope: Scope, building: Building) -> Bool {
 }
 
 // Gives each peso to whoever is furthest below an exact share.
-fn deal(amount: Int, weights: [Int]) -> List<Int> {
+fn deal(amount: Int, weights: [Int], pace: Pace) -> List<Int> {
+  total = weights.sum()
   var parts = List.filled(weights.size, 0)
-  for _ in 0..amount {
+  if pace == :by_stride and amount > 0 {
+    parts = weights.map(weight => ratio([amount, weight], [total]))
+  }
+
+  for _ in 0..amount - parts.sum() {
     var best = 0
     for i in 0..weights.size {
-      behind = amount * (weights[i] - weights[best]) - (parts[i] - parts[best]) * weights.sum()
+      behind = i128(amount) * (weights[i] - weights[best]) - i128(parts[i] - parts[best]) * total
       if behind > 0 { best = i }
     }
 
@@ -103,7 +63,9 @@ fn deal(amount: Int, weights: [Int]) -> List<Int> {
   parts
 }
 
-fn pesos_within(layer: Layer, loss: Int) -> Int {
+fn pesos_within(layer: Layer, loss: Int, pace: Pace) -> Int {
+  if pace == :by_stride { return (loss - layer.attachment).clamp(0, layer.limit) }
+
   var count = 0
   for peso in 1..=loss {
     if layer.attachment < peso <= layer.attachment + layer.limit { count += 1 }
@@ -114,20 +76,22 @@ fn pesos_within(layer: Layer, loss: Int) -> Int {
 
 data Borne { loss: Int, annual: AnnualUse? = none }
 
-fn bear(layer: Layer, demand: Int) -> Borne {
+fn bear(layer: Layer, demand: Int, pace: Pace) -> Borne {
   wanted = if layer.event_limit is some(limit) and limit < demand { limit } else { demand }
   terms = layer.annual else return Borne { loss: wanted }
   var used: Int = terms.used, restored = List.filled(terms.reinstatements.size, 0)
-  for _ in 0..wanted {
+  while used - terms.used < wanted {
     turn = used / layer.limit
     if turn > restored.size { break }
-    if turn < restored.size { restored[turn] += 1 }
-    used += 1
+    stride = min(wanted - (used - terms.used), layer.limit - used % layer.limit)
+    step = if pace == :by_peso { 1 } else { stride }
+    if turn < restored.size { restored[turn] += step }
+    used += step
   }
 
   var premium = 0
   for turn, rate in terms.reinstatements {
-    premium += terms.premium * rate.units * restored[turn] / (layer.limit * hundred_percent)
+    premium += ratio([terms.premium, rate.units, restored[turn]], [layer.limit, hundred_percent])
   }
 
   remaining = layer.limit * (restored.size + 1) - used
@@ -168,6 +132,7 @@ fn contract_entry(outcome: Outcome) -> ContractEntry {
 }
 
 data Books {
+  pace: Pace,
   left: List<Int>,
   contracts: List<ContractEntry> = [],
   accounts: Map<Name, Account> = Map(),
@@ -176,9 +141,9 @@ data Books {
 // Enters a layer under the latest contract, and returns what its reinsurers pay.
 fn Books.charge(edit self, borne: Borne, lines: [Line]) -> Int {
   weights = lines.map(line => line.share.units)
-  recovery = borne.loss * weights.sum() / hundred_percent
-  premium = (borne.annual?.premium else 0) * weights.sum() / hundred_percent
-  (recoveries, premiums) = (deal(recovery, weights), deal(premium, weights))
+  recovery = ratio([borne.loss, weights.sum()], [hundred_percent])
+  premium = ratio([borne.annual?.premium else 0, weights.sum()], [hundred_percent])
+  (recoveries, premiums) = (deal(recovery, weights, @pace), deal(premium, weights, @pace))
 
   var payments = List<Payment>()
   for i, line in lines {
@@ -211,7 +176,7 @@ fn Books.charge(edit self, borne: Borne, lines: [Line]) -> Int {
 }
 
 fn Books.credit(edit self, amount: Int, weights: [Int]) {
-  for i, part in deal(amount, weights) { @left[i] -= part }
+  for i, part in deal(amount, weights, @pace) { @left[i] -= part }
 }
 
 fn Books.apply(edit self, contract: Contract, buildings: [Building]) {
@@ -229,20 +194,21 @@ fn Books.apply(edit self, contract: Contract, buildings: [Building]) {
 
   match contract.cover {
     :quota_share(terms) => {
-      ceded = seen.sum() * terms.cession.units / hundred_percent
+      ceded = ratio([seen.sum(), terms.cession.units], [hundred_percent])
       loss = if terms.event_limit is some(limit) and limit < ceded { limit } else { ceded }
       paid = @charge(Borne { loss }, terms.placement)
       @credit(paid, seen)
     }
     :per_risk(tower) => for layer in tower {
-      within = seen.map(loss => pesos_within(layer, loss))
-      paid = @charge(bear(layer, within.sum()), layer.placement)
+      within = seen.map(loss => pesos_within(layer, loss, @pace))
+      paid = @charge(bear(layer, within.sum(), @pace), layer.placement)
       @credit(paid, within)
     }
     :catastrophe(tower) => {
       var paid = 0
       for layer in tower {
-        paid += @charge(bear(layer, pesos_within(layer, seen.sum())), layer.placement)
+        within = pesos_within(layer, seen.sum(), @pace)
+        paid += @charge(bear(layer, within, @pace), layer.placement)
       }
 
       @credit(paid, seen)
@@ -251,8 +217,8 @@ fn Books.apply(edit self, contract: Contract, buildings: [Building]) {
 }
 
 // Compares every field of the settlement.
-fn expect_as_modeled(losses: Losses, program: Program) {
-  var books = Books { left: losses.buildings.map(building => Int(building.loss)) }
+fn expect_as_modeled(losses: Losses, program: Program, pace: Pace) {
+  var books = Books { pace, left: losses.buildings.map(building => Int(building.loss)) }
   loss = books.left.sum()
   for contract in program.contracts { books.apply(contract, losses.buildings) }
 
@@ -267,20 +233,38 @@ fn expect_as_modeled(losses: Losses, program: Program) {
   expect actual.reinstatement_premium == accounts.sum(account => account.reinstatement_premium)
 }
 
-test "a settlement matches the model" (seed: u64) {
+// The inputs are small, so that thresholds, limits and ties are often met.
+test "a small settlement matches the model, peso by peso" (seed: u64) {
   var rng = random.new(seed)
-  buildings = List.filled_by(rng.below(8), i => Building {
-    id: "b{i}",
-    region: regions[rng.below(2)],
-    occupancy: occupancies[rng.below(2)],
-    loss: rng.below(100),
-  })
+  (losses, program) = draws.small(edit rng)
+  expect_as_modeled(losses, program, :by_peso)
+  expect_as_modeled(losses, program, :by_stride)
+}
 
-  contracts = List.filled_by(rng.below(6), i => Contract {
-    name: "c{i}",
-    scope: draw_scope(edit rng),
-    cover: draw_cover(edit rng),
-  })
+test "a long program with amounts of any size matches the model" (seed: u64) {
+  var rng = random.new(seed)
+  (losses, program) = draws.large(edit rng)
+  expect_as_modeled(losses, program, :by_stride)
+}
 
-  expect_as_modeled(Losses(buildings), Program { contracts })
+// Generated values lean toward the ends of their ranges, where the draws seldom land.
+test "extreme terms match the model" (amounts: List<Pesos>, program: Program) {
+  buildings = List.filled_by(amounts.size, i => house("b{i}", amounts[i]))
+  losses = Losses(buildings) catch :total_too_large { return }
+  expect_as_modeled(losses, program, :by_stride)
+}
+
+// A comparison shows little if the earlier contracts leave the later ones nothing.
+test "the large draws reach late contracts, large payments and premiums" {
+  var rng = random.new(1), late = List<Outcome>()
+  for _ in 0..50 {
+    (losses, program) = draws.large(edit rng)
+    outcomes = settle(losses, program).contracts
+    if outcomes.size > 10 { late.extend(outcomes[10..]) }
+  }
+
+  expect late.count(outcome => outcome.recovery > 0) > late.size / 3
+  payouts = late.flat_map(outcome => outcome.layers)
+  expect payouts.any(payout => payout.recovery > 1 << 40)
+  expect payouts.any(payout => payout.reinstatement_premium > 1 << 40)
 }

@@ -99,7 +99,6 @@ test "an aftershock starts from what the first earthquake used" {
   expect paid == [80, 80, 40, 0] and premiums == [40, 10, 0, 0]
 }
 
-// The model's test keeps to small amounts. These may be of any size.
 test "any program settles any losses" (amounts: List<Pesos>, program: Program) {
   buildings = List.filled_by(amounts.size, i => house("b{i}", amounts[i]))
   losses = Losses(buildings) catch :total_too_large { return }
