@@ -77,3 +77,42 @@ test "two contracts can't have one name" {
   expect program_refusal(contract) is none
   expect program_refusal("{contract}, {contract}") == "two contracts have one name"
 }
+
+test "a row or a header that could be read two ways is refused" {
+  expect losses_refusal(header + "a,maule,public,1,250")
+    == "a row has a different number of cells than the header, on line 2"
+  expect losses_refusal("id,region,occupancy,loss,loss\na,maule,public,1,2")
+    == "two columns have the same name, on line 1"
+}
+
+test "a percentage has to be above 0 and at most 100, and is never rounded" {
+  quota = `{"name": "q", "cover": {"quota_share": {"cession": 50, "placement": []}}}`
+  for cession in ["0.000001", "100"] {
+    expect program_refusal(quota.replace("50", cession)) is none
+  }
+
+  (cession, reason) = each(
+    ("0", "must be above 0 and at most 100"),
+    ("100.000001", "must be above 0 and at most 100"),
+    ("12.1234567", "must have at most 6 digits after the point"),
+    (`5, "cession": 50`, "appears twice"),
+  )
+  expect program_refusal(quota.replace("50", cession)) is some(text) and text.ends_with(reason)
+}
+
+test "a slip that would widen the cover is refused" {
+  layer = `{"attachment": 0, "limit": 8, "placement": []}`
+  expect_refused(layer.replace("0", "-1"), "can't be negative")
+  no_used = layer.replace("}", `, "annual": {"premium": 7, "reinstatements": []}}`)
+  expect_refused(no_used, `annual.used": is needed`)
+
+  misspelled = `{"name": "c", "scope": {"region": ["maule"]}, "cover": {"per_risk": []}}`
+  expect program_refusal(misspelled) is some(text) and text.ends_with("Did you mean regions?")
+}
+
+test "an empty list in a scope isn't read as a missing one" {
+  program = read_program(
+    `{"contracts": [{"name": "c", "scope": {"regions": []}, "cover": {"per_risk": []}}]}`
+  )
+  expect program.contracts[0].scope.regions?.size == 0
+}
