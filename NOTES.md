@@ -24,7 +24,8 @@
 - A cession, a layer's placed share and each reinstatement's premium are rounded down, so a fraction
   of a peso stays with the insurer. The statement counts a placed share's fraction as unplaced.
 - When an amount is divided among reinsurers or buildings, the spare pesos go to the largest
-  remainders, and on a tie to whichever is listed first.
+  remainders, and on a tie to whichever is listed first. Since the placed share is rounded first, a
+  line can end up over a peso below its exact share of the layer, though never two.
 - A recovery is credited to the buildings in scope in proportion to what's left of their losses, or
   for a per-risk layer, to their losses within that layer. That's what later contracts see.
 - The unplaced part of a layer uses up its limits too, and earns no premium.
@@ -39,5 +40,7 @@
 - A loss such as `250.000` is refused, since in Chile the point marks thousands.
 - The total loss, each annual limit, and the price of all of a program's reinstatements each have to
   fit in 63 bits.
+- In the sheet of buildings, an id that a spreadsheet would run as a formula gets a `'` before it.
+  Control characters in an id are kept there, though the statement replaces those in a name.
 - In the JSON output, `retained_by_building` is in the order of the losses file, and a layer's
   `annual.premium` is the reinstatement premium for 100% of it.

@@ -20,8 +20,8 @@ Total                    18,195,000,001            485,850,000
 Each contract follows, layer by layer, as in [example/statement.txt](example/statement.txt).
 `--format json` prints the whole settlement for another program, and `--format buildings` prints a
 CSV of each building's recovery. It exits with 1 for a mistake in a file, 2 for a wrong command line
-or a file that can't be read, and 3 if output was lost. A million buildings go through the example's
-contracts in about a second.
+or a file that can't be read, and 3 if output was lost, even to a pipe that its reader closed.
+A million buildings go through the example's contracts in about a second.
 
 Amounts are whole pesos. Percentages are numbers such as `12.5`, with up to six places.
 
@@ -84,28 +84,34 @@ they're built. If they come from outside, read them with `json.decode_strict<Pro
 and says where.
 
 ## What's proved, and what isn't
-Proved of every settlement that the library returns:
+Proved of `settle`, for all the losses and programs that can be built:
+- It returns a settlement, and nothing overflows or panics, as long as memory lasts.
 - Recoveries plus the retained loss equal the original loss to the peso, whether they're added up by
   reinsurer, by contract, by layer or by building.
-- No building recovers more than it lost, and one that's outside every scope recovers nothing.
-- No layer bears more than its event limit or what remained of its annual limit, and no catastrophe
-  layer more than its limit.
+- The contracts apply in order. Each sees just what the earlier ones left of the buildings in its
+  scope, and leaves the others alone. A building is in scope exactly when it passes every list.
+- Each layer bears all that its terms call for, unless that's past its event limit or what remained
+  of its annual limit, and then it bears exactly up to that limit.
 - A layer's reinsurers together pay the placed share of its loss, rounded down, and are owed that
-  share of its reinstatement premium. None pays a whole peso more than its own share.
+  share of its reinstatement premium. No other layer of the contract picks up the rest.
+- Each line's recovery and premium is within a peso of its proportion of those totals. That's less
+  than one peso above its exact share of the whole layer, and less than two below.
+- A reinsurer's totals are the sums of its own lines, and only a reinsurer with a line is listed.
+- A layer's used, remaining and restored cover follow exactly from its loss and its annual terms.
+  Each reinstatement is charged at its own rate for the cover that it restores. Nothing is charged
+  when nothing is restored, and a quota share never charges.
+- No building recovers more than it lost. Its part of a contract's recovery is within a peso of its
+  proportion, or for a per-risk contract, within a peso for each layer.
 
-Proved of each contract, given what's left of each building's loss:
-- It counts only buildings within its scope, and leaves the others' losses alone.
-- Each layer bears exactly what its terms call for, unless that's past a limit, and then it bears
-  exactly up to that limit.
-- Each reinstatement is charged at its own rate for the cover that it restores. Nothing is charged
-  when nothing is restored.
-
-Only tested, by examples and against a separate peso-by-peso model: which buildings a scope matches,
-that each contract is handed just what the one before it left, how a recovery is spread over
-buildings and a premium over reinsurers, and that each payment reaches the right reinsurer's total.
-Reading the files, printing, and that accepted input never overflows are tested by examples and
-generated input.
+Where the proofs stop:
+- They don't say who gets a spare peso, among lines or among buildings, or in what order the
+  reinsurers are listed. Those are only tested, by examples and against a separate model. The model
+  is compared on every field of a settlement: peso by peso for small amounts, and by arithmetic on
+  big integers for amounts of any size, with up to 24 contracts.
+- They start at `Losses` and `Program`, and end at `Settlement`. Reading the files, the three output
+  formats and the exit codes are only tested, by examples, damaged input and scripts that run the
+  built command.
 
 Checked at run time, as the input is built: amounts and percentages are in range, shares add up to
-at most 100%, layers don't overlap, `used` is within the annual limit, and names aren't repeated
-among buildings or among contracts.
+at most 100%, layers don't overlap, `used` is within the annual limit, the totals fit in 63 bits,
+and names aren't repeated among buildings or among contracts.
