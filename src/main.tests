@@ -70,6 +70,14 @@ test "a name can't send control characters to the terminal" with scenarios {
   })
 }
 
+test "a building's id can't send control characters to the terminal" with scenarios {
+  with_example(() => {
+    write_file("odd.csv", losses_csv.replace("Mall", "\u{1b}[1A\u{1b}[2KMall"))
+    expect run_command("odd.csv contracts.json --format buildings")
+      == refused(1, "odd.csv: id: can't have a line break, a tab or a control character, on line 5")
+  })
+}
+
 // Changes one byte of a text, or cuts the text off there.
 fn damaged(text: Str, position: u16, new_byte: u8?) -> Text {
   var bytes = copy text.bytes
