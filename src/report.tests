@@ -1,5 +1,6 @@
 import ./input
 import ./reinsurance/reinsurance { settle }
+import ./reinsurance/samples { chars_with }
 
 // The layer bears 60 + 39 pesos, and is 99% placed. Of those, 30 are restored for free, 60 for half
 // the premium, and 9 not at all. The amounts differ, so that one printed in another's place shows.
@@ -56,4 +57,26 @@ test "a building's id can't shift the sheet's columns, or run as a formula" {
   rows = `"Lote 1, ""B""",maule,public,7` + "\n=1+1,maule,public,8"
   expect written(:buildings, rows).lines()
     == ["id,loss,recovery,retained", `"Lote 1, ""B""",7,0,7`, `"'=1+1","8","0","8"`]
+}
+
+// What's written once `name` has this character added to it, or none if that's refused.
+fn written_with(format: Format, name: Str, added: Char) -> Text? {
+  sheet = "id,region,occupancy,loss\n\"mill\",maule,public,1000".replace(name, "{name}{added}x")
+  terms = contracts.replace(name, "{name}\\u{Int(added).hex(4)}x")
+  losses = input.read_losses(sheet) catch _ { return none }
+  program = input.read_program(terms) catch _ { return none }
+  write(format, losses, settle(losses, program))
+}
+
+test "whatever the names hold, no format prints a control character but its own line ends" {
+  format = each(Format.all)
+  name = each("mill", "Risk", "B")
+  controls = chars_with(["Cc", "Zl", "Zp", "Bidi_Control"])
+  usual = written_with(format, name, 'ñ') else panic("a letter is accepted")
+  line_ends = List.filled(usual.count("\n"), Char('\n'))
+
+  for control in controls {
+    output = written_with(format, name, control) else usual
+    expect output.chars.filter(c => controls.has(c)) == line_ends
+  }
 }

@@ -1,5 +1,6 @@
 // Short ways to write the tests' inputs.
 
+import unicode
 import ./layers { Layer, Limit }
 import ./losses { Building, Region }
 import ./money { Pesos, Share }
@@ -14,4 +15,19 @@ pub fn placed_with(reinsurer: Name, share: Share = 100) -> Placement { [Line { r
 
 pub fn layer(limit: Limit, attachment: Pesos, placed: Share = 100) -> Layer {
   Layer { attachment, limit, placement: placed_with("A", placed) }
+}
+
+// Every character that has one of these Unicode properties.
+pub fn chars_with(properties: [Str]) -> List<Char> {
+  var chars = List<Char>()
+  for property in properties {
+    ranges = unicode.property_ranges(property) else panic("Unicode defines it")
+    for range in ranges.chunks(2) {
+      for code in range[0]..=range[1] {
+        chars.push(Char.of(u32(code)) else panic("it isn't a surrogate"))
+      }
+    }
+  }
+
+  chars
 }
