@@ -37,10 +37,10 @@
 - An empty `regions`, `occupancies` or `buildings` list allows no building. A scope may name a
   building that has no loss, so a misspelled id there isn't caught.
 - Names are compared exactly, with their case and accents. A reinsurer may have two lines on a layer.
+- A name or an id with a line break, a tab or another control character is refused.
 - A loss such as `250.000` is refused, since in Chile the point marks thousands.
 - The total loss, each annual limit, and the price of all of a program's reinstatements each have to
   fit in 63 bits.
 - In the sheet of buildings, an id that a spreadsheet would run as a formula gets a `'` before it.
-  Control characters in an id are kept there, though the statement replaces those in a name.
 - In the JSON output, `retained_by_building` is in the order of the losses file, and a layer's
   `annual.premium` is the reinstatement premium for 100% of it.

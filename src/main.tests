@@ -64,9 +64,13 @@ test "a file that's wrong or missing is named, and nothing is printed" with scen
 
 test "a name can't send control characters to the terminal" with scenarios {
   with_example(() => {
-    write_file("odd.json", contracts_json.replace("Andes", `A\u001b`).replace("Cata", `C\u001b`))
-    result = run_command("losses.csv odd.json")
-    expect result.exit_code == 0 and not result.stdout.contains("\u{1b}")
+    (name, path) = each(
+      ("Andes", "contracts[0].cover.per_risk[0].placement[0].reinsurer"),
+      ("Cata", "contracts[2].name"),
+    )
+    write_file("odd.json", contracts_json.replace(name, `A\u001b`))
+    expect run_command("losses.csv odd.json")
+      == refused(1, "odd.json: \"{path}\": can't have a line break, a tab or a control character")
   })
 }
 

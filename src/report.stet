@@ -2,7 +2,6 @@
 
 import csv
 import json
-import printf { replace_control_chars }
 import unicode
 import ./reinsurance/reinsurance { Losses, Outcome, Payout, Settlement }
 
@@ -54,7 +53,7 @@ fn contract_section(outcome: Outcome) -> Text {
   var rows = List<List<Text>>()
   for at, payout in outcome.layers { rows.append(layer_rows(at + 1, payout)) }
 
-  "{replace_control_chars(outcome.contract)} pays {outcome.recovery.with_commas()}"
+  "{outcome.contract} pays {outcome.recovery.with_commas()}"
     + " of the {outcome.subject_loss.with_commas()} left in its scope\n"
     + unicode.format_table(rows, [:left, :right, :right])
 }
