@@ -82,6 +82,21 @@ test "a building's id can't send control characters to the terminal" with scenar
   })
 }
 
+test "an excluded building recovers nothing, however its id was typed" with scenarios {
+  with_example(() => {
+    // The tilde is a character of its own, or the spaces are no-break ones.
+    id = each("Vin\u{303}a Curicó", "Viña Curicó\u{a0}", "Viña\u{a0}Curicó")
+    write_file("typed.csv", "id,region,occupancy,loss\n{id},maule,agricultural,100\n")
+    write_file(
+      "excluded.json",
+      `{"contracts": [{"name": "q", "scope": {"excluded_buildings": ["Viña Curicó"]}, "cover":`
+        + `{"quota_share": {"cession": 50, "placement": [{"reinsurer": "A", "share": 100}]}}}]}`,
+    )
+    expect run_command("typed.csv excluded.json --format buildings")
+      == CommandResult { stdout: "id,loss,recovery,retained\nViña Curicó,100,0,100\n" }
+  })
+}
+
 // Changes one byte of a text, or cuts the text off there.
 fn damaged(text: Str, position: u16, new_byte: u8?) -> Text {
   var bytes = copy text.bytes
