@@ -1,3 +1,7 @@
+import unicode
+import ./reinsurance/reinsurance { Name }
+import ./reinsurance/samples { chars_with }
+
 const header = "id,region,occupancy,loss\n"
 
 fn losses_refusal(text: Str) -> Text? {
@@ -115,4 +119,39 @@ test "an empty list in a scope isn't read as a missing one" {
     `{"contracts": [{"name": "c", "scope": {"regions": []}, "cover": {"per_risk": []}}]}`
   )
   expect program.contracts[0].scope.regions?.size == 0
+}
+
+// What a name is read as: a building's id, and then each kind of name in a contract. A file that's
+// refused gives none of them.
+fn names_read(typed: Str) -> List<Name> {
+  sheet = header + "\"{typed}\",maule,public,1"
+  terms = `{"contracts": [{"name": "?", "scope": {"buildings": ["?"], "excluded_buildings": ["?"]},`
+    + `"cover": {"quota_share": {"cession": 1, "placement": [{"reinsurer": "?", "share": 1}]}}}]}`
+
+  var names = List<Name>()
+  _ = names.push(read_losses(sheet).buildings[0].id) catch _ {}
+  program = read_program(terms.replace("?", typed)) catch _ { return names }
+  contract = program.contracts[0]
+  :quota_share(quota) = contract.cover else panic("it's written above")
+  names.extend([contract.name, quota.placement[0].reinsurer])
+  names.extend(contract.scope.buildings?.keys() else [])
+  names.extend(contract.scope.excluded_buildings.keys())
+  names
+}
+
+test "a name is the same in both files, however its accents were stored" {
+  for letter in chars_with(["Latin"]) {
+    name = unicode.nfc("Casa {letter}")
+    expect names_read(name) == List.filled(5, name)
+    expect names_read(unicode.nfd(name)) == List.filled(5, name)
+  }
+}
+
+test "a character that can't be seen never makes a second name" {
+  for unseen in chars_with(["White_Space", "Default_Ignorable_Code_Point"]) {
+    between = if unseen.is_space() { "Los{unseen}Andes" } else { "Los {unseen}Andes" }
+    for typed in ["{unseen}Los Andes", "Los Andes{unseen}", between] {
+      expect names_read(typed).filter(name => name != "Los Andes") == []
+    }
+  }
 }
