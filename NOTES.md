@@ -37,7 +37,10 @@
 - An empty `regions`, `occupancies` or `buildings` list allows no building. A scope may name a
   building that has no loss, so a misspelled id there isn't caught.
 - Names are compared exactly, with their case and accents. A reinsurer may have two lines on a layer.
-- A name or an id with a line break, a tab or another control character is refused.
+- A name or an id is refused if it has a line break, a tab, a control character, an invisible
+  character or an unusual space. The command first makes each no-break space an ordinary one and
+  joins each accent to its letter (Unicode's NFC), and prints names that way. It doesn't do that for
+  a JSON `\u` escape, and neither does the library, so there both are refused.
 - A loss such as `250.000` is refused, since in Chile the point marks thousands.
 - The total loss, each annual limit, and the price of all of a program's reinstatements each have to
   fit in 63 bits.

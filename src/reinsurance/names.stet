@@ -1,11 +1,17 @@
 // The names of buildings, contracts and reinsurers.
 
-// Names are compared exactly, so a stray space would make a second building or reinsurer. They're
-// also printed as they are, so a control character could rewrite the amounts on a terminal.
+import unicode
+
+// Names are compared exactly, so a difference that can't be seen would make a second building or
+// reinsurer, or slip past a scope. They're also printed as they are, so a control character could
+// rewrite the amounts on a terminal.
 pub type Name = Text
   where not it.is_empty() and it == it.trim(), "can't be blank, or begin or end with a space",
     not it.chars.any(c => c.is_unsafe_to_print()),
-    "can't have a line break, a tab or a control character"
+    "can't have a line break, a tab or a control character",
+    not it.chars.any(c => unicode.is_default_ignorable(c) or (c.is_space() and c != ' ')),
+    "can't have an invisible character, or any space but the ordinary one",
+    it == unicode.nfc(it), "must have each accented letter as one character (Unicode's NFC)"
 
 // Returns the first name that two of the items share.
 internal fn repeated_name<T>(items: [T], name_of: pure fn(T) -> Name) -> Name? {
