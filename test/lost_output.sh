@@ -1,17 +1,17 @@
 #!/bin/sh
-# A settlement that wasn't all written must never look like a success. Each way of losing it has to
-# end in exit code 3, with a message.
+# Output that wasn't all written must never look like a success. Each way of losing it has to end in
+# exit code 3, with a message.
 set -eu
 
 example="$(dirname "$0")/../example"
 
 # The caller redirects standard output to somewhere that loses it.
 expect_lost() {
-  for format in statement json buildings; do
+  for option in --format=statement --format=json --format=buildings --help; do
     code=0
-    "$PROGRAM" "$example/losses.csv" "$example/contracts.json" --format $format 2> err || code=$?
+    "$PROGRAM" "$example/losses.csv" "$example/contracts.json" $option 2> err || code=$?
     if [ "$code" != 3 ] || ! grep -qF 'quake-loss: the output is incomplete' err; then
-      echo "$1, as $format: exit code $code, and: $(cat err)" >&2
+      echo "$1, with $option: exit code $code, and: $(cat err)" >&2
       exit 1
     fi
   done
