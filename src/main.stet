@@ -28,25 +28,34 @@ fn invalid(file: cli.File, reason: Str) -> Failure {
   Failure { exit_code: 1, message: "{file.text()}: {reason}" }
 }
 
-fn run(options: Options) {
+fn run(options: Options) -> Text {
   losses_text = read(options.losses)
   contracts_text = read(options.contracts)
   losses = input.read_losses(losses_text) catch e { fail invalid(options.losses, "{e}") }
   program = input.read_program(contracts_text) catch e { fail invalid(options.contracts, "{e}") }
 
-  output = report.write(options.format, losses, settle(losses, program))
-
-  // A print or `io.with_stdout` would end the program with 141 if the reader had gone.
-  io.write_stdout(output) catch e {
-    fail Failure { exit_code: 3, message: "the output is incomplete: {e.text()}" }
-  }
+  report.write(options.format, losses, settle(losses, program))
 }
 
-fn main() -> u8 {
-  options = cli.read<Options>("quake-loss") catch e { return cli.report(e) }
-  run(options) catch failure {
-    return io.report(failure.exit_code, "quake-loss: {system.unquoted_line(failure.message)}")
+// `Console.print` or `io.with_stdout` would end the program with 141 if the reader had gone.
+fn print(output: Str) -> u8 {
+  io.write_stdout(output) catch e {
+    return complain(Failure { exit_code: 3, message: "the output is incomplete: {e.text()}" })
   }
 
   0
+}
+
+fn complain(failure: Failure) -> u8 {
+  io.report(failure.exit_code, "quake-loss: {system.unquoted_line(failure.message)}")
+}
+
+fn main() -> u8 {
+  options = cli.read<Options>("quake-loss", prints_help: false) catch e {
+    if e.reason is not :help { return cli.report(e) }
+    return print(e.help.map(line => "{line.unquoted()}\n").join(""))
+  }
+
+  output = run(options) catch failure { return complain(failure) }
+  print(output)
 }

@@ -62,6 +62,15 @@ test "a file that's wrong or missing is named, and nothing is printed" with scen
   })
 }
 
+test "--help prints the usage" with scenarios {
+  with_example(() => {
+    result = run_command("--help")
+    expect result.exit_code == 0 and result.stderr == ""
+    expect result.stdout.starts_with("usage: quake-loss [options] LOSSES CONTRACTS\nShows what ")
+    expect result.stdout.ends_with("\n  -h, --help\n")
+  })
+}
+
 test "a name can't send control characters to the terminal" with scenarios {
   with_example(() => {
     (name, path) = each(
