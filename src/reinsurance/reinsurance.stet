@@ -33,7 +33,9 @@ pub type Cover = contracts.Cover
 pub type QuotaShare = quota_share.QuotaShare
 pub type Tower = layers.Tower
 pub type Layer = layers.Layer
+pub type Limit = layers.Limit
 pub type AnnualTerms = annual.AnnualTerms
+pub type Rate = annual.Rate
 pub type Placement = placement.Placement
 pub type Line = placement.Line
 
