@@ -39,6 +39,25 @@ test "the statement has each amount in its place, and shows even one unplaced pe
     """
 }
 
+test "the statement shows a layer that nobody underwrote as the insurer's own" {
+  losses = input.read_losses("id,region,occupancy,loss\nmill,maule,public,1000")
+  program = input.read_program(
+    `{"contracts": [{"name": "Cat", "cover": {"catastrophe": [`
+      + `{"attachment": 10, "limit": 60, "placement": []}]}}]}`
+  )
+  expect write(:statement, losses, settle(losses, program)) == """
+    Party                    Share of loss  Reinstatement premium
+    Retained by the insurer          1,000
+    Total                            1,000                      0
+
+    1. Cat pays 0 of the 1,000 left in its scope
+       Layer 1        Loss  Premium
+         Unplaced       60
+         Whole layer    60
+
+    """
+}
+
 test "the JSON has every field, under the name that other programs read" {
   expect written(:json)
     == `{"loss":1049,"recovery":98,"retained":951,"reinstatement_premium":396,"reinsurers":{`
