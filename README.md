@@ -21,7 +21,8 @@ Each contract follows, layer by layer, as in [example/statement.txt](example/sta
 `--format json` prints the whole settlement for another program, and `--format buildings` prints a
 CSV of each building's recovery. It exits with 1 for a mistake in a file, 2 for a wrong command line
 or a file that can't be read, and 3 if output was lost, even to a pipe that its reader closed.
-A million buildings go through the example's contracts in about a second.
+A million buildings go through the example's contracts in about a second. Every contract looks at
+every building, even if its scope names just one, so a thousand such contracts take about 40 seconds.
 
 Amounts are whole pesos. Percentages are numbers such as `12.5`, with up to six places.
 
@@ -81,7 +82,7 @@ fn main() {
 `Losses(…)` fails if a building is listed twice or the total is too large to hold. `settle` can't
 fail, and changes nothing. Terms that break a type's rule, such as shares over 100%, panic where
 they're built. If they come from outside, read them with `json.decode_strict<Program>`, which fails
-and says where.
+and says where. Check a building's id with `Name.of(unicode.nfc(id))`, which is none if it's refused.
 
 ## What's proved, and what isn't
 Proved of `settle`, for all the losses and programs that can be built:
@@ -93,7 +94,8 @@ Proved of `settle`, for all the losses and programs that can be built:
 - Each layer bears all that its terms call for, unless that's past its event limit or what remained
   of its annual limit, and then it bears exactly up to that limit.
 - A layer's reinsurers together pay the placed share of its loss, rounded down, and are owed that
-  share of its reinstatement premium. No other layer of the contract picks up the rest.
+  share of its reinstatement premium. No other layer of the contract picks up the rest, though a
+  later contract can.
 - Each line's recovery and premium is within a peso of its proportion of those totals. That's less
   than one peso above its exact share of the whole layer, and less than two below.
 - A reinsurer's totals are the sums of its own lines, and only a reinsurer with a line is listed.
@@ -111,7 +113,10 @@ Where the proofs stop:
 - They start at `Losses` and `Program`, and end at `Settlement`. Reading the files, the three output
   formats and the exit codes are only tested, by examples, damaged input and scripts that run the
   built command.
+- They take two names to be the same only if they're spelled the same. That an accent's encoding or
+  an invisible character can't make a second name is only tested. A misspelled id isn't caught.
 
 Checked at run time, as the input is built: amounts and percentages are in range, shares add up to
 at most 100%, layers don't overlap, `used` is within the annual limit, the totals fit in 63 bits,
-and names aren't repeated among buildings or among contracts.
+names have no control or invisible characters and are in Unicode's NFC, and they aren't repeated
+among buildings or among contracts.
