@@ -57,7 +57,7 @@ of it, however much was placed.
 | `annual.reinstatements` | The price of each, in percent of `premium`. `[0, 100]` is one free and one at full price, so the year's cover is three times `limit` |
 | `annual.used` | What it has already borne this year. For an aftershock, copy this from the last settlement |
 
-[NOTES.md](NOTES.md) has the rounding rules, and the questions that the spec leaves open.
+[NOTES.md](NOTES.md) has the rounding rules, and the others that the spec leaves open.
 
 ## The library
 Copy src/reinsurance/ into your project, and import its reinsurance.stet by its path. This is
