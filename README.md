@@ -27,7 +27,8 @@ every building, even if its scope names just one, so a thousand such contracts t
 Amounts are whole pesos. Percentages are numbers such as `12.5`, with up to six places.
 
 **The losses** are UTF-8 CSV, with commas or semicolons, and one row for each building. The columns
-are `id`, `region`, `occupancy` and `loss`, and any others are ignored.
+are `id`, `region`, `occupancy`, `loss` and an optional `sum_insured`, which is blank if it's unknown.
+Any others are ignored.
 - Regions: `arica_y_parinacota`, `tarapaca`, `antofagasta`, `atacama`, `coquimbo`, `valparaiso`,
   `metropolitana`, `ohiggins`, `maule`, `nuble`, `biobio`, `araucania`, `los_rios`, `los_lagos`,
   `aysen`, `magallanes`.

@@ -7,7 +7,7 @@ import ./reinsurance/reinsurance { Building, Losses, Program }
 
 // A spreadsheet that's set up for Chile separates its cells with semicolons.
 pub fn read_losses(text: Str) -> Losses {
-  options = csv.RecordOptions { trim_cells: true }
+  options = csv.RecordOptions { allow_missing: ["sum_insured"], trim_cells: true }
   Losses(csv.decode<Building>(respelled(text), csv.guess_separator(text), options))
 }
 

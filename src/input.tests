@@ -37,6 +37,24 @@ test "250.0 has only one meaning" {
   expect read_losses(header + "a,maule,public,250.0").total == 250
 }
 
+const insured_header = "id,region,occupancy,loss,sum_insured\n"
+
+test "a sum insured is unknown if it's blank, or has no column" {
+  rows = "a,maule,public,1,400\nb,maule,public,1,0\nc,maule,public,1,\nd,maule,public,1, \n"
+    + `e,maule,public,1,""`
+  expect read_losses(insured_header + rows).buildings.map(building => building.sum_insured)
+    == [400, 0, none, none, none]
+  expect read_losses(header + "a,maule,public,1").buildings[0].sum_insured is none
+}
+
+test "a sum insured is checked as a loss is" {
+  amount = each("250.000", "250.5", "1.250.000", `"250,000"`, "2.5E+11", "-1", "null", "{1 << 62}0")
+  separator = each(",", ";")
+  start = (insured_header + "a,maule,public,").replace(",", separator)
+  as_loss = losses_refusal(start + "{amount}{separator}1") else panic("it's no loss")
+  expect losses_refusal(start + "1{separator}{amount}") == as_loss.replace("loss:", "sum_insured:")
+}
+
 test "a mistake in the losses is named" {
   expect losses_refusal("") == "id: there's no column with this name, on line 1"
   expect losses_refusal(header + "a,maule,public,1\n a ,maule,public,2")

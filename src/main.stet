@@ -9,7 +9,8 @@ import ./report
 
 // Shows what each reinsurer pays for one earthquake, and what the insurer keeps.
 data Options {
-  losses: cli.File,  // a CSV file with the columns id, region, occupancy and loss
+  // a CSV file with the columns id, region, occupancy, loss and optionally sum_insured
+  losses: cli.File,
   contracts: cli.File,  // a JSON file with the contracts, in the order that they apply
   format: report.Format = :statement,  // what to print
 }

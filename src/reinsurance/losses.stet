@@ -27,7 +27,13 @@ pub type Region =
 pub type Occupancy = residential | commercial | industrial | agricultural | public | other
 
 // `loss` is what the insurer owes its policyholders for the building, after their deductibles.
-pub data Building { id: Name, region: Region, occupancy: Occupancy, loss: Pesos }
+pub data Building {
+  id: Name,
+  region: Region,
+  occupancy: Occupancy,
+  loss: Pesos,
+  sum_insured: Pesos? = none,  // It's none if it's unknown. Only a surplus needs it.
+}
 
 pub Building is csv.Csv
 
