@@ -13,6 +13,11 @@ pub type Placement = List<Line>
 // How much of the layer was underwritten, out of `whole`.
 internal spec fn placed_units(lines: [Line]) -> Int { lines.sum(line => line.share.units) }
 
+// The underwritten part of an amount that's given for the whole layer, rounded down.
+internal fn placed_part(amount: Pesos, placement: Placement) -> Pesos {
+  portion(amount, placement.sum(line => line.share.units), whole)
+}
+
 // `part` is less than a peso above this line's exact share of `amount`, and less than two below it.
 // It can lose up to one when the lines' total is rounded down, and another when that's divided.
 internal spec fn Line.is_near_share(self, part: Int, amount: Int) -> Bool {
@@ -38,7 +43,7 @@ internal fn share_out(amount: Pesos, placement: Placement) -> List<Int> {
   claim every i, line in placement { line.is_near_share(result[i], amount) }
 
   shares = placement.map(line => line.share.units)
-  total = portion(amount, shares.sum(), whole)
+  total = placed_part(amount, placement)
   parts = apportion(total, shares)
   prove every i, line in placement { line.is_near_share(parts[i], amount) } by {
     rounded_twice(line, parts[i], total, amount, placed)

@@ -37,3 +37,9 @@ internal fn QuotaShare.respond(self, losses: [Int]) -> Response {
   by_building = apportion(payout.recovery, losses)
   Response { layers: [payout], by_building }
 }
+
+// What it leaves of a building's sum insured, for a later surplus.
+internal fn QuotaShare.sum_left(self, sum_insured: Pesos) -> Pesos {
+  placed = @placement.sum(line => line.share.units)
+  sum_insured - portion(sum_insured, @cession.units * placed, whole * whole)
+}

@@ -18,3 +18,9 @@ test "the event limit is for the whole cession, before the unplaced part is take
   expect (payout.loss, payout.recovery, payout.unplaced) == (200, 160, 40)
   expect response.by_building == [120, 40]
 }
+
+test "the placed cession comes off a sum insured, rounded once, whatever the event limit" {
+  terms = QuotaShare { cession: 50, event_limit: each(none, 0), placement: placed_with("A", 80) }
+  expect [1000, 5, 3, 2, 0].map(sum => terms.sum_left(sum)) == [600, 3, 2, 2, 0]
+  expect QuotaShare { cession: 100, placement: placed_with("A") }.sum_left(Int.max_value()) == 0
+}

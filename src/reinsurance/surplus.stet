@@ -3,7 +3,7 @@
 import ./losses { Building, Occupancy }
 import ./money { Pesos, apportion, portion }
 import ./payouts { Payout, Response }
-import ./placement { Placement }
+import ./placement { Placement, placed_part }
 
 pub type Retention = Pesos where it > 0, "must be above 0"
 pub type LineCount = Int where it > 0, "must be above 0"
@@ -72,4 +72,16 @@ internal fn Surplus.respond(self, buildings: [Building], sums: [Int], losses: [I
   }
 
   Response { layers, by_building }
+}
+
+// What it leaves of a building's sum insured, for a later surplus.
+internal fn Surplus.sum_left(self, occupancy: Occupancy, sum_insured: Pesos) -> Pesos {
+  retention = @retention_for(occupancy)
+  var left: Int = sum_insured, lines_below = i128(1)
+  for layer in @layers {
+    left -= placed_part(layer.ceded(sum_insured, retention, lines_below), layer.placement)
+    lines_below += layer.lines
+  }
+
+  left
 }

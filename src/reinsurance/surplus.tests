@@ -54,3 +54,9 @@ test "the largest retentions, lines and sums insured don't overflow" {
   expect with_lines(largest - 1, many).layer_losses(largest, largest) == [1, 0, 0, 0]
   expect with_lines(largest, many).layer_losses(largest, largest) == [0, 0, 0, 0]
 }
+
+test "each layer's placed part comes off a sum insured, rounded by itself, whatever its limit" {
+  half = SurplusLayer { lines: 1, event_limit: each(none, 0), placement: placed_with("A", 50) }
+  terms = Surplus { retention: 101, layers: [half, half] }
+  expect [101, 103, 303, 1000].map(sum => terms.sum_left(:public, sum)) == [101, 102, 203, 900]
+}
