@@ -94,6 +94,24 @@ test "annual terms that make no sense are refused" {
   expect_refused(layer.replace("7", largest), "could add up to too much to hold")
 }
 
+test "a surplus's terms that make no sense are refused" {
+  treaty = `{"name": "S", "cover": {"surplus": {"retention": 100,`
+    + `"retention_by_occupancy": {"industrial": 50}, "layers": [{"lines": 4, "placement": []}]}}}`
+  expect program_refusal(treaty) is none
+  expect program_refusal(treaty.replace(each("50", `{"industrial": 50}`), "null")) is none
+
+  (term, mistake, reason) = each(
+    ("100", "0", `retention": must be above 0`),
+    ("50", "0", `industrial": must be above 0`),
+    ("4", "0", `lines": must be above 0`),
+    ("4", "2.5", "must be a whole number"),
+    ("industrial", "industrail", "Did you mean industrial?"),
+    ("50", `50, "industrial": 60`, "appears twice"),
+    ("[]", `[], "annual": {"premium": 7, "reinstatements": [], "used": 0}`, "isn't allowed here"),
+  )
+  expect program_refusal(treaty.replace(term, mistake)) is some(text) and text.ends_with(reason)
+}
+
 test "two contracts can't have one name" {
   contract = `{"name": "c", "cover": {"per_risk": []}}`
   expect program_refusal(contract) is none

@@ -34,8 +34,9 @@ fn run(options: Options) -> Text {
   contracts_text = read(options.contracts)
   losses = input.read_losses(losses_text) catch e { fail invalid(options.losses, "{e}") }
   program = input.read_program(contracts_text) catch e { fail invalid(options.contracts, "{e}") }
+  settlement = settle(losses, program) catch e { fail invalid(options.losses, "{e}") }
 
-  report.write(options.format, losses, settle(losses, program))
+  report.write(options.format, losses, settlement)
 }
 
 // `Console.print` or `io.with_stdout` would end the program with 141 if the reader had gone.

@@ -62,6 +62,19 @@ test "a file that's wrong or missing is named, and nothing is printed" with scen
   })
 }
 
+test "a missing sum insured is named in every format, and nothing is printed" with scenarios {
+  with_example(() => {
+    write_file("blank.csv", "id,region,occupancy,loss,sum_insured\nmill,maule,industrial,1000,\n")
+    write_file(
+      "surplus.json",
+      `{"contracts": [{"name": "S", "cover": {"surplus": {"retention": 100, "layers": []}}}]}`,
+    )
+    reason = "the building mill has a loss and no sum insured, which the surplus S needs"
+    expect run_command("blank.csv surplus.json --format {each(report.Format.all).name}")
+      == refused(1, "blank.csv: {reason}")
+  })
+}
+
 test "--help prints the usage" with scenarios {
   with_example(() => {
     result = run_command("--help")

@@ -3,15 +3,17 @@
 import json { Json }
 import ./excess
 import ./layers { Tower }
-import ./losses { Building }
+import ./losses { Building, Occupancy }
 import ./money { Pesos }
 import ./names { Name, repeated_name }
 import ./payouts { Payout, Response, is_spread_by_loss }
 import ./quota_share { QuotaShare }
 import ./scope { Scope }
+import ./surplus { Surplus }
 
 pub type Cover =
   | quota_share(QuotaShare)  // A percentage of the loss.
+  | surplus(Surplus)         // A percentage for each building, set by its sum insured.
   | per_risk(Tower)          // Each building's loss above a threshold.
   | catastrophe(Tower)       // A slice of the earthquake's total.
 
@@ -29,7 +31,7 @@ pub spec fn Cover.full_price(self) -> Int {
   claim result >= 0
 
   match self {
-    :quota_share(_) => 0
+    :quota_share(_) | :surplus(_) => 0
     :per_risk(tower) | :catastrophe(tower) => tower.sum(layer => layer.full_price())
   }
 }
@@ -63,10 +65,18 @@ pub data Outcome {
   layers: List<Payout>,
 }
 
-// The payouts are what the cover's terms call for, given each building's loss.
-pub spec fn Cover.owes(self, losses: [Int], payouts: [Payout]) -> Bool {
+// The payouts are what the cover's terms call for, given each building's sum insured and loss.
+pub spec fn Cover.owes(
+  self,
+  buildings: [Building],
+  sums: [Int],
+  losses: [Int],
+  payouts: [Payout],
+) -> Bool {
   match self {
     :quota_share(terms) => payouts.size == 1 and terms.owes(losses.sum(), payouts[0])
+    :surplus(terms) => payouts.size == terms.layers.size
+      and every k, payout in payouts { terms.owes(k, buildings, sums, losses, payout) }
     :per_risk(tower) => payouts.size == tower.size and every k, layer in tower {
       layer.owes(excess.per_risk_demand(layer, losses), payouts[k])
     }
@@ -81,6 +91,8 @@ pub spec fn Cover.owes(self, losses: [Int], payouts: [Payout]) -> Bool {
 pub spec fn Cover.allows(self, payouts: [Payout]) -> Bool {
   match self {
     :quota_share(terms) => payouts.size == 1 and terms.allows(payouts[0])
+    :surplus(terms) => payouts.size == terms.layers.size
+      and every k, layer in terms.layers { layer.allows(payouts[k]) }
     :per_risk(tower) => payouts.size == tower.size
       and every k, layer in tower { layer.allows(payouts[k]) }
     :catastrophe(tower) => payouts.size == tower.size
@@ -89,25 +101,37 @@ pub spec fn Cover.allows(self, payouts: [Payout]) -> Bool {
 }
 
 // What the payouts recover is credited to the buildings whose losses called for it.
-pub spec fn Cover.spreads(self, credits: [Int], losses: [Int], payouts: [Payout]) -> Bool {
+pub spec fn Cover.spreads(
+  self,
+  credits: [Int],
+  buildings: [Building],
+  sums: [Int],
+  losses: [Int],
+  payouts: [Payout],
+) -> Bool {
   match self {
     :quota_share(_) | :catastrophe(_) => is_spread_by_loss(credits, losses, payouts)
+    :surplus(terms) => terms.spreads(credits, buildings, sums, losses, payouts)
     :per_risk(tower) => excess.is_spread_by_layer(credits, losses, tower, payouts)
   }
 }
 
-fn Cover.respond(self, losses: [Int]) -> Response {
+fn Cover.respond(self, buildings: [Building], sums: [Int], losses: [Int]) -> Response {
+  proved require buildings.size == sums.size == losses.size and every sum in sums { sum >= 0 }
   proved require every loss in losses { loss >= 0 }
   proved require losses.sum() <= Int.max_value()
   proved require @full_price() <= Int.max_value()
   claim never panics
   claim result.layers.sum(payout => payout.reinstatement_premium) <= @full_price()
-  claim result.fits(losses) and @owes(losses, result.layers) and @allows(result.layers)
-  claim @spreads(result.by_building, losses, result.layers)
+  claim result.fits(losses)
+    and @owes(buildings, sums, losses, result.layers)
+    and @allows(result.layers)
+  claim @spreads(result.by_building, buildings, sums, losses, result.layers)
   claim every payout in result.layers { payout.charges_only_for_use() }
 
   match self {
     :quota_share(terms) => terms.respond(losses)
+    :surplus(terms) => terms.respond(buildings, sums, losses)
     :per_risk(tower) => excess.per_risk(tower, losses)
     :catastrophe(tower) => excess.catastrophe(tower, losses)
   }
@@ -119,11 +143,12 @@ spec fn Contract.sees(self, buildings: [Building], left: [Int]) -> [Int] {
     .map(i => if @scope.covers(buildings[i]) { left[i] } else { 0 })
 }
 
-// Given what's left of each building's loss `before` it, this contract pays all that it owes, and
-// leaves the rest `after` it.
+// Given what's left of each building's sum insured, and of its loss `before` it, this contract pays
+// all that it owes, and leaves the rest `after` it.
 pub spec fn Contract.settles(
   self,
   buildings: [Building],
+  sums: [Int],
   before: [Int],
   outcome: Outcome,
   after: [Int],
@@ -135,8 +160,8 @@ pub spec fn Contract.settles(
     and outcome.subject_loss == losses.sum()
     and outcome.recovery == before.sum() - after.sum()
     and (every i in 0..buildings.size { 0 <= credits[i] <= losses[i] })
-    and @cover.owes(losses, outcome.layers)
-    and @cover.spreads(credits, losses, outcome.layers)
+    and @cover.owes(buildings, sums, losses, outcome.layers)
+    and @cover.spreads(credits, buildings, sums, losses, outcome.layers)
 }
 
 internal fn Contract.subject_losses(self, buildings: [Building], left: [Int]) -> List<Int> {
@@ -150,7 +175,13 @@ internal fn Contract.subject_losses(self, buildings: [Building], left: [Int]) ->
 }
 
 // Takes what this contract pays out of `left`, which is what remains of each building's loss.
-internal fn Contract.apply(self, buildings: [Building], edit left: List<Int>) -> Outcome {
+internal fn Contract.apply(
+  self,
+  buildings: [Building],
+  sums: [Int],
+  edit left: List<Int>,
+) -> Outcome {
+  proved require sums.size == buildings.size and every sum in sums { sum >= 0 }
   proved require left.size == buildings.size and every loss in left { loss >= 0 }
   proved require left.sum() <= Int.max_value() and @cover.full_price() <= Int.max_value()
   claim never panics
@@ -166,20 +197,81 @@ internal fn Contract.apply(self, buildings: [Building], edit left: List<Int>) ->
   }
 
   claim result.recovery + result.layers.sum(layer => layer.unplaced) <= result.subject_loss
-  claim @cover.owes(@subject_losses(buildings, old left), result.layers)
+  claim @cover.owes(buildings, sums, @subject_losses(buildings, old left), result.layers)
   claim @cover.allows(result.layers)
-  claim @settles(buildings, old left, result, left)
+  claim @settles(buildings, sums, old left, result, left)
   claim every payout in result.layers { payout.charges_only_for_use() }
 
   losses = @subject_losses(buildings, left)
   prove every i in 0..losses.size { 0 <= losses[i] <= left[i] }
   prove losses.sum() <= left.sum()
-  Response { layers, by_building } = @cover.respond(losses)
+  Response { layers, by_building } = @cover.respond(buildings, sums, losses)
   for i, recovery in by_building { left[i] -= recovery }
   prove losses == @sees(buildings, old left)
   prove by_building == range_list(0, buildings.size).map(i => (old left)[i] - left[i])
 
   Outcome { contract: @name, subject_loss: losses.sum(), recovery: by_building.sum(), layers }
+}
+
+// Takes what this contract was ceded out of `sums`, which is what remains of each sum insured.
+internal fn Contract.take_off(self, buildings: [Building], edit sums: List<Int>) {
+  for i, building in buildings {
+    if @scope.covers(building) { sums[i] = @cover.sum_left(building.occupancy, sums[i]) }
+  }
+}
+
+fn Cover.sum_left(self, occupancy: Occupancy, sum_insured: Pesos) -> Pesos {
+  match self {
+    :quota_share(terms) => terms.sum_left(sum_insured)
+    :surplus(terms) => terms.sum_left(occupancy, sum_insured)
+    :per_risk(_) | :catastrophe(_) => sum_insured
+  }
+}
+
+// How much of a sum insured the cover was ceded and has placed. No event limit changes that.
+spec fn Cover.placed_sum(self, occupancy: Occupancy, sum_insured: Int) -> Int {
+  match self {
+    :quota_share(terms) => terms.placed_sum(sum_insured)
+    :surplus(terms) => terms.placed_sum(occupancy, sum_insured)
+    :per_risk(_) | :catastrophe(_) => 0
+  }
+}
+
+// What these contracts leave of a building's sum insured.
+spec fn sum_after(contracts: [Contract], building: Building) -> Int {
+  last = contracts.last() else return building.sum_insured else 0
+  sum = sum_after(contracts[..contracts.size - 1], building)
+  if last.scope.covers(building) {
+    sum - last.cover.placed_sum(building.occupancy, sum)
+  } else {
+    sum
+  }
+}
+
+pub spec fn sums_after(contracts: [Contract], buildings: [Building]) -> [Int] {
+  buildings.map(building => sum_after(contracts, building))
+}
+
+// A surplus can't tell its part of a building's loss without the sum insured.
+pub data MissingSumInsured { contract: Name, building: Name }
+
+MissingSumInsured is Shown {
+  fn text(self) -> Text {
+    "the building {@building} has a loss and no sum insured, which the surplus {@contract} needs"
+  }
+}
+
+internal fn Program.missing_sum_insured(self, buildings: [Building]) -> MissingSumInsured? {
+  for contract in @contracts {
+    if contract.cover is not :surplus(_) { continue }
+    for building in buildings {
+      if building.sum_insured is none and building.loss > 0 and contract.scope.covers(building) {
+        return MissingSumInsured { contract: contract.name, building: building.id }
+      }
+    }
+  }
+
+  none
 }
 
 // What's left of each building's loss at the start, and then after each contract.
@@ -199,6 +291,7 @@ pub spec fn Trail.follows(
     and @left[0] == buildings.map(building => Int(building.loss))
     and @left[contracts.size] == retained
     and every k, contract in contracts {
-      contract.settles(buildings, @left[k], outcomes[k], @left[k + 1])
+      sums = sums_after(contracts[..k], buildings)
+      contract.settles(buildings, sums, @left[k], outcomes[k], @left[k + 1])
     }
 }

@@ -5,16 +5,17 @@ import big
 import random
 import ./accounts { Account }
 import ./annual { AnnualUse }
-import ./contracts { Contract, Outcome, Program }
+import ./contracts { Contract, MissingSumInsured, Outcome, Program }
 import ./draws
 import ./layers { Layer }
-import ./losses { Building, Losses }
+import ./losses { Building, Losses, Occupancy }
 import ./money { Pesos }
 import ./names { Name }
 import ./payouts { Payment, Payout }
 import ./placement { Line }
 import ./samples { house }
 import ./scope { Scope }
+import ./surplus { Surplus }
 import ./reinsurance { settle }
 
 const hundred_percent = 100_000_000
@@ -72,6 +73,35 @@ fn pesos_within(layer: Layer, loss: Int, pace: Pace) -> Int {
   }
 
   count
+}
+
+fn retention_of(terms: Surplus, building: Building) -> Int {
+  listed = terms.retention_by_occupancy else return terms.retention
+  in_order = [
+    listed.residential,
+    listed.commercial,
+    listed.industrial,
+    listed.agricultural,
+    listed.public,
+    listed.other,
+  ]
+  in_order[Occupancy.all.find(building.occupancy) else panic("it's one of them")]
+    else terms.retention
+}
+
+// Pours a sum insured into the retention, and then into each layer until it's full.
+fn sums_ceded(terms: Surplus, building: Building, sum_insured: Int, pace: Pace) -> List<Int> {
+  retention = retention_of(terms, building)
+  var rest = sum_insured - retention, ceded = List.filled(terms.layers.size, 0), k = 0
+  while rest > 0 and k < ceded.size {
+    room = i128(terms.layers[k].lines) * retention - ceded[k]
+    step = if pace == :by_peso { 1 } else { Int(min(room, rest)) }
+    ceded[k] += step
+    rest -= step
+    if step == room { k += 1 }
+  }
+
+  ceded
 }
 
 data Borne { loss: Int, annual: AnnualUse? = none }
@@ -134,6 +164,7 @@ fn contract_entry(outcome: Outcome) -> ContractEntry {
 data Books {
   pace: Pace,
   left: List<Int>,
+  sums: List<Int?>,
   contracts: List<ContractEntry> = [],
   accounts: Map<Name, Account> = Map(),
 }
@@ -179,6 +210,36 @@ fn Books.credit(edit self, amount: Int, weights: [Int]) {
   for i, part in deal(amount, weights, @pace) { @left[i] -= part }
 }
 
+fn Books.apply_surplus(
+  edit self,
+  terms: Surplus,
+  scope: Scope,
+  buildings: [Building],
+  seen: [Int],
+) {
+  before = copy @sums
+  for k, layer in terms.layers {
+    var within = List.filled(buildings.size, 0)
+    for i, building in buildings {
+      if not is_in_scope(scope, building) { continue }
+      sum = before[i] else continue
+      ceded = sums_ceded(terms, building, sum, @pace)[k]
+      if ceded == 0 { continue }
+      within[i] = ratio([min(seen[i], sum), ceded], [sum])
+      @take_off(i, ratio([ceded, placed(layer.placement)], [hundred_percent]))
+    }
+
+    total = within.sum()
+    loss = if layer.event_limit is some(limit) and limit < total { limit } else { total }
+    paid = @charge(Borne { loss }, layer.placement)
+    @credit(paid, within)
+  }
+}
+
+fn placed(lines: [Line]) -> Int { lines.sum(line => line.share.units) }
+
+fn Books.take_off(edit self, i: Int, amount: Int) { @sums[i] = @sums[i].map(sum => sum - amount) }
+
 fn Books.apply(edit self, contract: Contract, buildings: [Building]) {
   var seen = copy @left
   for i, building in buildings {
@@ -198,7 +259,13 @@ fn Books.apply(edit self, contract: Contract, buildings: [Building]) {
       loss = if terms.event_limit is some(limit) and limit < ceded { limit } else { ceded }
       paid = @charge(Borne { loss }, terms.placement)
       @credit(paid, seen)
+      for i, building in buildings {
+        if not is_in_scope(contract.scope, building) { continue }
+        factors = [@sums[i] else continue, terms.cession.units, placed(terms.placement)]
+        @take_off(i, ratio(factors, [hundred_percent, hundred_percent]))
+      }
     }
+    :surplus(terms) => @apply_surplus(terms, contract.scope, buildings, seen)
     :per_risk(tower) => for layer in tower {
       within = seen.map(loss => pesos_within(layer, loss, @pace))
       paid = @charge(bear(layer, within.sum(), @pace), layer.placement)
@@ -216,9 +283,28 @@ fn Books.apply(edit self, contract: Contract, buildings: [Building]) {
   }
 }
 
-// Compares every field of the settlement.
+fn refusals(losses: Losses, program: Program) -> List<MissingSumInsured> {
+  unknown = losses.buildings.filter(building => building.sum_insured is none and building.loss != 0)
+  program.contracts.filter(contract => contract.cover is :surplus(_)).flat_map(contract => {
+    unknown
+      .filter(building => is_in_scope(contract.scope, building))
+      .map(building => MissingSumInsured { contract: contract.name, building: building.id })
+  })
+}
+
+// Compares every field of the settlement, or else the refusal.
 fn expect_as_modeled(losses: Losses, program: Program, pace: Pace) {
-  var books = Books { pace, left: losses.buildings.map(building => Int(building.loss)) }
+  if refusals(losses, program).first() is some(first) {
+    expect settle(losses, program) fails MissingSumInsured(actual) and actual == first
+    return
+  }
+
+  var books = Books {
+    pace,
+    left: losses.buildings.map(building => Int(building.loss)),
+    sums: losses.buildings.map(building => building.sum_insured.map(sum => Int(sum))),
+  }
+
   loss = books.left.sum()
   for contract in program.contracts { books.apply(contract, losses.buildings) }
 
@@ -248,8 +334,12 @@ test "a long program with amounts of any size matches the model" (seed: u64) {
 }
 
 // Generated values lean toward the ends of their ranges, where the draws seldom land.
-test "extreme terms match the model" (amounts: List<Pesos>, program: Program) {
-  buildings = List.filled_by(amounts.size, i => house("b{i}", amounts[i]))
+test "extreme terms match the model" (amounts: List<(Pesos, Pesos)>, program: Program) {
+  buildings = List.filled_by(amounts.size, i => {
+    (loss, sum_insured) = amounts[i]
+    Building { ..house("b{i}", loss), sum_insured }
+  })
+
   losses = Losses(buildings) catch :total_too_large { return }
   expect_as_modeled(losses, program, :by_stride)
 }

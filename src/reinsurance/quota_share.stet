@@ -2,7 +2,7 @@
 
 import ./money { Pesos, Share, apportion, portion, whole }
 import ./payouts { Payout, Response, is_spread_by_loss }
-import ./placement { Placement }
+import ./placement { Placement, placed_units }
 
 pub data QuotaShare {
   cession: Share,
@@ -36,6 +36,11 @@ internal fn QuotaShare.respond(self, losses: [Int]) -> Response {
   payout = Payout(min(ceded, @event_limit else ceded), @placement)
   by_building = apportion(payout.recovery, losses)
   Response { layers: [payout], by_building }
+}
+
+// How much of a sum insured its reinsurers take on, which is rounded down once.
+pub spec fn QuotaShare.placed_sum(self, sum_insured: Int) -> Int {
+  sum_insured * @cession.units * placed_units(@placement) / (whole * whole)
 }
 
 // What it leaves of a building's sum insured, for a later surplus.

@@ -13,6 +13,7 @@ import ./payouts
 import ./placement
 import ./quota_share
 import ./scope
+import ./surplus
 
 pub type Name = names.Name
 pub type Pesos = money.Pesos
@@ -31,6 +32,11 @@ pub type Contract = contracts.Contract
 pub type Scope = scope.Scope
 pub type Cover = contracts.Cover
 pub type QuotaShare = quota_share.QuotaShare
+pub type Surplus = surplus.Surplus
+pub type SurplusLayer = surplus.SurplusLayer
+pub type Retention = surplus.Retention
+pub type RetentionByOccupancy = surplus.RetentionByOccupancy
+pub type LineCount = surplus.LineCount
 pub type Tower = layers.Tower
 pub type Layer = layers.Layer
 pub type Limit = layers.Limit
@@ -45,6 +51,7 @@ pub type Outcome = contracts.Outcome
 pub type Payout = payouts.Payout
 pub type Payment = payouts.Payment
 pub type AnnualUse = annual.AnnualUse
+pub type MissingSumInsured = contracts.MissingSumInsured
 
 pub data Settlement {
   loss: Pesos,
@@ -58,6 +65,7 @@ pub data Settlement {
 
 pub Settlement is Json
 
+// Fails with `MissingSumInsured` if a surplus covers a building that has a loss and no sum insured.
 pub fn settle(losses: Losses, program: Program) -> Settlement {
   spec buildings = losses.buildings
 
@@ -65,69 +73,110 @@ pub fn settle(losses: Losses, program: Program) -> Settlement {
   claim terminates
 
   // Recoveries and the retained loss add up to the original loss, however they're itemized.
-  claim result.loss == buildings.sum(building => building.loss)
-  claim result.recovery + result.retained == result.loss
-  claim result.recovery == result.contracts.sum(outcome => outcome.recovery)
-  claim result.recovery == result.reinsurers.values().sum(account => account.recovery)
-  claim result.retained == result.retained_by_building.sum()
-  claim every outcome in result.contracts {
-    outcome.recovery == outcome.layers.sum(layer => layer.recovery)
+  claim if succeeds { result.loss == buildings.sum(building => building.loss) }
+  claim if succeeds { result.recovery + result.retained == result.loss }
+  claim if succeeds {
+    result.recovery == result.contracts.sum(outcome => outcome.recovery)
+  }
+
+  claim if succeeds {
+    result.recovery == result.reinsurers.values().sum(account => account.recovery)
+  }
+
+  claim if succeeds { result.retained == result.retained_by_building.sum() }
+  claim if succeeds {
+    every outcome in result.contracts {
+      outcome.recovery == outcome.layers.sum(layer => layer.recovery)
+    }
   }
 
   // The insurer owes just the layers' premiums.
-  claim result.reinstatement_premium
-    == result.contracts.sum(outcome => outcome.layers.sum(layer => layer.reinstatement_premium))
-  claim result.reinstatement_premium
-    == result.reinsurers.values().sum(account => account.reinstatement_premium)
-  claim every outcome in result.contracts {
-    every payout in outcome.layers { payout.charges_only_for_use() }
+  claim if succeeds {
+    result.reinstatement_premium
+      == result.contracts.sum(outcome => outcome.layers.sum(layer => layer.reinstatement_premium))
+  }
+
+  claim if succeeds {
+    result.reinstatement_premium
+      == result.reinsurers.values().sum(account => account.reinstatement_premium)
+  }
+
+  claim if succeeds {
+    every outcome in result.contracts {
+      every payout in outcome.layers { payout.charges_only_for_use() }
+    }
   }
 
   // Each reinsurer that has a line has an account, which holds just what its own lines come to.
-  claim every name: Name {
-    result.reinsurers.has(name) == (lines_of(name, result.contracts) > 0)
+  claim if succeeds {
+    every name: Name {
+      result.reinsurers.has(name) == (lines_of(name, result.contracts) > 0)
+    }
   }
 
-  claim every name: Name {
-    if result.reinsurers.get(name) is some(account) {
-      account.recovery == recovery_from(name, result.contracts)
-        and account.reinstatement_premium == premium_to(name, result.contracts)
+  claim if succeeds {
+    every name: Name {
+      if result.reinsurers.get(name) is some(account) {
+        account.recovery == recovery_from(name, result.contracts)
+          and account.reinstatement_premium == premium_to(name, result.contracts)
+      }
     }
   }
 
   // Each contract keeps to its limits and its placement, and sees no peso that's been recovered.
-  claim result.contracts.size == program.contracts.size
-  claim every k, outcome in result.contracts { program.contracts[k].cover.allows(outcome.layers) }
-  claim every k, outcome in result.contracts {
-    outcome.subject_loss + result.contracts[..k].sum(earlier => earlier.recovery) <= result.loss
+  claim if succeeds { result.contracts.size == program.contracts.size }
+  claim if succeeds {
+    every k, outcome in result.contracts { program.contracts[k].cover.allows(outcome.layers) }
+  }
+
+  claim if succeeds {
+    every k, outcome in result.contracts {
+      outcome.subject_loss + result.contracts[..k].sum(earlier => earlier.recovery) <= result.loss
+    }
   }
 
   // The contracts apply in order, and each pays all that it owes on just what the earlier ones
   // left.
-  claim any trail: Trail {
-    trail.follows(program.contracts, buildings, result.contracts, result.retained_by_building)
+  claim if succeeds {
+    any trail: Trail {
+      trail.follows(program.contracts, buildings, result.contracts, result.retained_by_building)
+    }
   }
 
   // No peso is hidden from a contract that covers every building.
-  claim every k, outcome in result.contracts {
-    if buildings.all(building => program.contracts[k].scope.covers(building)) {
-      outcome.subject_loss + result.contracts[..k].sum(earlier => earlier.recovery) == result.loss
+  claim if succeeds {
+    every k, outcome in result.contracts {
+      if buildings.all(building => program.contracts[k].scope.covers(building)) {
+        outcome.subject_loss + result.contracts[..k].sum(earlier => earlier.recovery) == result.loss
+      }
     }
   }
 
   // A contract's layers never bear the same peso, so none pays for what's unplaced in another.
-  claim every outcome in result.contracts {
-    outcome.recovery + outcome.layers.sum(layer => layer.unplaced) <= outcome.subject_loss
+  claim if succeeds {
+    every outcome in result.contracts {
+      outcome.recovery + outcome.layers.sum(layer => layer.unplaced) <= outcome.subject_loss
+    }
   }
 
   // No building recovers more than it lost, and one that no contract covers recovers nothing.
-  claim result.retained_by_building.size == buildings.size
-  claim every i in 0..buildings.size { 0 <= result.retained_by_building[i] <= buildings[i].loss }
-  claim every i in 0..buildings.size {
-    result.retained_by_building[i] == buildings[i].loss
-      or any contract in program.contracts { contract.scope.covers(buildings[i]) }
+  claim if succeeds { result.retained_by_building.size == buildings.size }
+  claim if succeeds {
+    every i in 0..buildings.size { 0 <= result.retained_by_building[i] <= buildings[i].loss }
   }
 
+  claim if succeeds {
+    every i in 0..buildings.size {
+      result.retained_by_building[i] == buildings[i].loss
+        or any contract in program.contracts { contract.scope.covers(buildings[i]) }
+    }
+  }
+
+  if program.missing_sum_insured(losses.buildings) is some(missing) { fail missing }
+
+  // Any sum insured that's still unknown is of a building that has no loss for a surplus to share.
+  var sums = losses.buildings.map(building => Int(building.sum_insured else 0))
+  last_surplus = program.contracts.find_last_where(contract => contract.cover is :surplus(_))
   var left = losses.buildings.map(building => Int(building.loss)), outcomes = List<Outcome>()
   spec var trail = Trail { left: [left] }
   for at, contract in program.contracts {
@@ -137,7 +186,10 @@ pub fn settle(losses: Losses, program: Program) -> Settlement {
       <= program.contracts[..at].sum(done => done.cover.full_price())
     invariant trail.follows(program.contracts[..at], buildings, outcomes, left)
 
-    outcomes.push(contract.apply(losses.buildings, edit left))
+    outcomes.push(contract.apply(losses.buildings, sums, edit left))
+
+    // Only a surplus reads the sums insured, so a program without one doesn't wait for this.
+    if last_surplus is some(last) and at < last { contract.take_off(losses.buildings, edit sums) }
     spec trail = Trail { left: trail.left + [left] }
   }
 

@@ -99,8 +99,9 @@ test "an aftershock starts from what the first earthquake used" {
   expect paid == [80, 80, 40, 0] and premiums == [40, 10, 0, 0]
 }
 
-test "any program settles any losses" (amounts: List<Pesos>, program: Program) {
-  buildings = List.filled_by(amounts.size, i => house("b{i}", amounts[i]))
+test "any program settles any losses" (amounts: List<Pesos>, sum_insured: Pesos, program: Program) {
+  buildings =
+    List.filled_by(amounts.size, i => Building { ..house("b{i}", amounts[i]), sum_insured })
   losses = Losses(buildings) catch :total_too_large { return }
   settlement = settle(losses, program)
   expect settlement.recovery + settlement.retained == amounts.sum()

@@ -1,9 +1,9 @@
 // A surplus treaty, which takes a different percentage of each building, set by its sum insured.
 
 import ./losses { Building, Occupancy }
-import ./money { Pesos, apportion, portion }
+import ./money { Pesos, apportion, least_part, most_part, portion, whole }
 import ./payouts { Payout, Response }
-import ./placement { Placement, placed_part }
+import ./placement { Placement, placed_part, placed_units }
 
 pub type Retention = Pesos where it > 0, "must be above 0"
 pub type LineCount = Int where it > 0, "must be above 0"
@@ -42,6 +42,94 @@ fn Surplus.retention_for(self, occupancy: Occupancy) -> Retention {
   }
 }
 
+// What layer k takes of a sum insured: up to its own lines, above the retention and the lower ones.
+pub spec fn Surplus.ceded_to(self, k: Int, occupancy: Occupancy, sum_insured: Int) -> Int {
+  if not 0 <= k < @layers.size { return 0 }
+  retention = @retention_for(occupancy)
+  rest = sum_insured - retention - retention * @layers[..k].sum(lower => lower.lines)
+  min(max(rest, 0), retention * @layers[k].lines)
+}
+
+// The same part of the loss, which counts only up to the sum insured.
+spec fn loss_on(ceded: Int, sum_insured: Int, loss: Int) -> Int {
+  if sum_insured <= 0 { 0 } else { min(loss, sum_insured) * ceded / sum_insured }
+}
+
+// Layer k's loss on each building.
+spec fn Surplus.slices(self, k: Int, buildings: [Building], sums: [Int], losses: [Int]) -> [Int] {
+  range_list(0, min(buildings.size, min(sums.size, losses.size)))
+    .map(i => loss_on(@ceded_to(k, buildings[i].occupancy, sums[i]), sums[i], losses[i]))
+}
+
+// The payout is within the event limit, is shared as it was placed, and has nothing to reinstate.
+pub spec fn SurplusLayer.allows(self, payout: Payout) -> Bool {
+  (if @event_limit is some(limit) { payout.loss <= limit })
+    and payout.is_shared_by(@placement)
+    and payout.annual is none
+    and payout.reinstatement_premium == 0
+}
+
+// Layer k bears the total of its losses on the buildings, or its event limit if that's less.
+pub spec fn Surplus.owes(
+  self,
+  k: Int,
+  buildings: [Building],
+  sums: [Int],
+  losses: [Int],
+  payout: Payout,
+) -> Bool {
+  layer = @layers.get(k) else return false
+  demand = @slices(k, buildings, sums, losses).sum()
+  payout.loss == min(demand, layer.event_limit else demand) and layer.allows(payout)
+}
+
+// Each layer's recovery goes to the buildings in proportion to its losses on them, with each part
+// rounded one way or the other.
+pub spec fn Surplus.spreads(
+  self,
+  credits: [Int],
+  buildings: [Building],
+  sums: [Int],
+  losses: [Int],
+  payouts: [Payout],
+) -> Bool {
+  credits.size == losses.size and every i in 0..losses.size {
+    @least_credit(i, buildings, sums, losses, payouts)
+      <= credits[i]
+      <= @most_credit(i, buildings, sums, losses, payouts)
+  }
+}
+
+spec fn Surplus.least_credit(
+  self,
+  i: Int,
+  buildings: [Building],
+  sums: [Int],
+  losses: [Int],
+  payouts: [Payout],
+) -> Int {
+  at = payouts.size - 1
+  if at < 0 { return 0 }
+  slices = @slices(at, buildings, sums, losses)
+  @least_credit(i, buildings, sums, losses, payouts[..at])
+    + least_part(payouts[at].recovery, slices.get(i) else 0, slices.sum())
+}
+
+spec fn Surplus.most_credit(
+  self,
+  i: Int,
+  buildings: [Building],
+  sums: [Int],
+  losses: [Int],
+  payouts: [Payout],
+) -> Int {
+  at = payouts.size - 1
+  if at < 0 { return 0 }
+  slices = @slices(at, buildings, sums, losses)
+  @most_credit(i, buildings, sums, losses, payouts[..at])
+    + most_part(payouts[at].recovery, slices.get(i) else 0, slices.sum())
+}
+
 // The part of a sum insured that's ceded to this layer. `lines_below` counts the lines of the lower
 // layers, and one for the insurer's own.
 fn SurplusLayer.ceded(self, sum_insured: Pesos, retention: Retention, lines_below: i128) -> Pesos {
@@ -72,6 +160,13 @@ internal fn Surplus.respond(self, buildings: [Building], sums: [Int], losses: [I
   }
 
   Response { layers, by_building }
+}
+
+// How much of a sum insured its reinsurers take on, which is rounded down for each layer.
+pub spec fn Surplus.placed_sum(self, occupancy: Occupancy, sum_insured: Int) -> Int {
+  range_list(0, @layers.size).sum(k => {
+    @ceded_to(k, occupancy, sum_insured) * placed_units(@layers[k].placement) / whole
+  })
 }
 
 // What it leaves of a building's sum insured, for a later surplus.

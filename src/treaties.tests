@@ -1,0 +1,116 @@
+// Whole settlements through a surplus, from the text of the two files.
+
+import ./input
+import ./reinsurance/reinsurance { MissingSumInsured, Settlement, settle }
+
+const house = "house,maule,residential,100,60"
+const shop = "shop,maule,commercial,400,200"
+const mill = "mill,maule,industrial,2000,1000"
+const m = "m,maule,other,1000,500"
+
+const treaty = `{"name": "S", "cover": {"surplus": {"retention": 100, "layers": [`
+  + `{"lines": 4, "placement": [{"reinsurer": "Andes Re", "share": 100}]},`
+  + `{"lines": 5, "placement": [{"reinsurer": "Pacific Re", "share": 80}]}]}}}`
+
+const second_treaty = `{"name": "T", "cover": {"surplus": {"retention": 200, "layers": [`
+  + `{"lines": 3, "placement": [{"reinsurer": "Austral Re", "share": 100}]}]}}}`
+
+const quota = `{"name": "Q", "cover": {"quota_share": {"cession": 50,`
+  + `"placement": [{"reinsurer": "Austral Re", "share": 80}]}}}`
+
+const per_risk = `{"name": "R", "cover": {"per_risk": [{"attachment": 300, "limit": 200,`
+  + `"placement": [{"reinsurer": "Austral Re", "share": 100}]}]}}`
+
+fn settled(rows: [Str], contracts: [Str]) -> Settlement {
+  losses = input.read_losses("id,region,occupancy,sum_insured,loss\n" + rows.join("\n"))
+  settle(losses, input.read_program(`{"contracts": [` + contracts.join(",") + "]}"))
+}
+
+fn shares(settlement: Settlement) -> Text {
+  paid = settlement.reinsurers.map((name, account) => "{name} {account.recovery}")
+  "{paid.join(", ")}, insurer {settlement.retained}"
+}
+
+// The contract with one more term, which goes before the term called `next`.
+fn adding(contract: Str, term: Str, next: Str) -> Text { contract.replace(next, "{term}, {next}") }
+
+fn excluding(contract: Str, id: Str) -> Text {
+  adding(contract, `"scope": {"excluded_buildings": ["?"]}`.replace("?", id), `"cover"`)
+}
+
+test "a surplus takes a different percentage of each building" {
+  settlement = settled([house, shop, mill], [treaty])
+  expect shares(settlement) == "Andes Re 350, Pacific Re 200, insurer 710"
+  expect settlement.contracts[0].layers.map(payout => payout.unplaced) == [0, 50]
+  expect settlement.retained_by_building == [60, 50, 600]
+}
+
+test "the buildings share a layer's event limit" {
+  settlement = settled([house, shop, mill], [adding(treaty, `"event_limit": 100`, `"lines": 4`)])
+  expect shares(settlement) == "Andes Re 100, Pacific Re 200, insurer 960"
+}
+
+test "an occupancy can have its own retention" {
+  terms = adding(treaty, `"retention_by_occupancy": {"industrial": 50}`, `"layers"`)
+  settlement = settled([house, shop, mill], [terms])
+  expect shares(settlement) == "Andes Re 250, Pacific Re 100, insurer 910"
+}
+
+test "what's above the sum insured stays with the insurer, as does a fraction of a peso" {
+  rows = [
+    "a,maule,other,400,500", "b,maule,other,300,100", "c,maule,other,300,100", "d,maule,other,0,10",
+  ]
+  settlement = settled(rows, [treaty])
+  expect shares(settlement) == "Andes Re 432, Pacific Re 0, insurer 278"
+}
+
+test "an earlier quota share takes its placed part off the sum insured" {
+  settlement = settled([m], [quota, treaty])
+  expect shares(settlement) == "Austral Re 200, Andes Re 200, Pacific Re 40, insurer 60"
+}
+
+test "the quota share's event limit changes the loss that's left, and not the sum insured" {
+  settlement = settled([m], [adding(quota, `"event_limit": 100`, `"cession"`), treaty])
+  expect shares(settlement) == "Austral Re 80, Andes Re 280, Pacific Re 56, insurer 84"
+}
+
+test "an earlier contract takes nothing off a building outside its scope" {
+  settlement = settled([m], [excluding(quota, "m"), treaty])
+  expect shares(settlement) == "Austral Re 0, Andes Re 200, Pacific Re 200, insurer 100"
+}
+
+test "an earlier per-risk or catastrophe contract takes nothing off the sum insured" {
+  settlement = settled([m], [per_risk.replace("per_risk", each("per_risk", "catastrophe")), treaty])
+  expect shares(settlement) == "Austral Re 200, Andes Re 120, Pacific Re 120, insurer 60"
+}
+
+test "a second surplus sees the sum insured that the first one left" {
+  settlement = settled([mill], [treaty, second_treaty])
+  expect shares(settlement) == "Andes Re 200, Pacific Re 200, Austral Re 300, insurer 300"
+}
+
+test "a surplus needs the sum insured of just the damaged buildings in its scope" {
+  rows = [house, shop, "mill,maule,industrial,,1000"]
+  expect settled(rows, [treaty]) fails MissingSumInsured { contract: "S", building: "mill" }
+  expect shares(settled(rows, [excluding(treaty, "mill")]))
+    == "Andes Re 150, Pacific Re 0, insurer 1110"
+  expect shares(settled([house, shop, "mill,maule,industrial,,0"], [treaty]))
+    == "Andes Re 150, Pacific Re 0, insurer 110"
+}
+
+test "the refusal names the first contract that lacks a sum insured, and its first building" {
+  rows = ["a,maule,other,,1", "c,maule,other,,1", "b,maule,other,,1"]
+  expect settled(rows, [quota, excluding(second_treaty, "a"), treaty]) fails MissingSumInsured {
+    contract: "T",
+    building: "c",
+  }
+}
+
+test "a sum insured is needed even if an earlier contract paid the whole loss" {
+  everything = per_risk.replace("300", "0")
+  expect settled(["a,maule,other,,50"], [everything]).retained == 0
+  expect settled(["a,maule,other,,50"], [everything, treaty]) fails MissingSumInsured {
+    contract: "S",
+    building: "a",
+  }
+}
