@@ -10,6 +10,7 @@ import ./names { Name }
 import ./placement { Line }
 import ./quota_share { QuotaShare }
 import ./scope { Scope }
+import ./surplus { Retention, RetentionByOccupancy, Surplus, SurplusLayer }
 
 const reinsurers: [Str] = ["A", "B", "C"]
 const shares: [Share] = [10, 25, 33.333333, 50, 100]
@@ -57,6 +58,7 @@ fn draw(edit rng: Rng, scale: Scale) -> (Losses, Program) {
     region: scale.regions[rng.below(scale.regions.size)],
     occupancy: scale.occupancies[rng.below(scale.occupancies.size)],
     loss: rng.below(100 * scale.unit),
+    sum_insured: draw_sum_insured(edit rng, scale),
   })
 
   contracts = List.filled_by(rng.below(scale.contracts), i => Contract {
@@ -66,6 +68,11 @@ fn draw(edit rng: Rng, scale: Scale) -> (Losses, Program) {
   })
 
   (Losses(buildings), Program { contracts })
+}
+
+// Few are unknown, since one is enough for a refusal. Many are below the building's loss.
+fn draw_sum_insured(edit rng: Rng, scale: Scale) -> Pesos? {
+  if rng.below(4 * scale.buildings) == 0 { none } else { rng.below(150 * scale.unit) }
 }
 
 fn draw_scope(edit rng: Rng, scale: Scale) -> Scope {
@@ -131,10 +138,31 @@ fn draw_tower(edit rng: Rng, scale: Scale) -> List<Layer> {
   tower
 }
 
+fn draw_retention(edit rng: Rng, scale: Scale) -> Retention { 1 + rng.below(30 * scale.unit) }
+
+fn draw_surplus(edit rng: Rng, scale: Scale) -> Surplus {
+  var retention_by_occupancy: RetentionByOccupancy? = none
+  if rng.below(2) == 0 {
+    retention_by_occupancy = RetentionByOccupancy {
+      industrial: draw_retention(edit rng, scale),
+      public: draw_retention(edit rng, scale),
+    }
+  }
+
+  layers = List.filled_by(rng.below(scale.list_size), _ => SurplusLayer {
+    lines: 1 + rng.below(4),
+    event_limit: draw_event_limit(edit rng, scale),
+    placement: draw_lines(edit rng, scale),
+  })
+
+  Surplus { retention: draw_retention(edit rng, scale), retention_by_occupancy, layers }
+}
+
 fn draw_cover(edit rng: Rng, scale: Scale) -> Cover {
-  match rng.below(3) {
+  match rng.below(4) {
     0 => :per_risk(draw_tower(edit rng, scale))
     1 => :catastrophe(draw_tower(edit rng, scale))
+    2 => :surplus(draw_surplus(edit rng, scale))
     else => :quota_share(QuotaShare {
       cession: draw_share(edit rng, scale),
       event_limit: draw_event_limit(edit rng, scale),

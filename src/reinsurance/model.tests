@@ -349,7 +349,7 @@ test "the large draws reach late contracts, large payments and premiums" {
   var rng = random.new(1), late = List<Outcome>()
   for _ in 0..50 {
     (losses, program) = draws.large(edit rng)
-    outcomes = settle(losses, program).contracts
+    outcomes = (settle(losses, program) catch _ { continue }).contracts
     if outcomes.size > 10 { late.extend(outcomes[10..]) }
   }
 
@@ -357,4 +357,24 @@ test "the large draws reach late contracts, large payments and premiums" {
   payouts = late.flat_map(outcome => outcome.layers)
   expect payouts.any(payout => payout.recovery > 1 << 40)
   expect payouts.any(payout => payout.reinstatement_premium > 1 << 40)
+}
+
+test "the small draws reach refusals, and surpluses that pay after another proportional cover" {
+  var rng = random.new(1), refused = 0, paid_later = 0
+  for _ in 0..500 {
+    (losses, program) = draws.small(edit rng)
+    settlement = settle(losses, program) catch _ {
+      refused += 1
+      continue
+    }
+
+    paying = program.contracts.filter(contract => {
+      contract.cover is :quota_share(_) | :surplus(_)
+        and settlement.contracts.any(each => each.contract == contract.name and each.recovery > 0)
+    })
+
+    if paying.size > 1 and paying[1].cover is :surplus(_) { paid_later += 1 }
+  }
+
+  expect 10 < refused < 50 and paid_later > 10
 }
