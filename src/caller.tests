@@ -14,3 +14,35 @@ test "a caller can check and build a layer from its own numbers" {
   settlement = library.settle(library.Losses([mill]), library.Program { contracts: [contract] })
   expect (settlement.recovery, settlement.reinstatement_premium) == (100, 30)
 }
+
+test "a caller can build a surplus, read its cessions, and handle a missing sum insured" {
+  lines = library.LineCount.of(4) else panic("it's above 0")
+  retention = library.Retention.of(100) else panic("it's above 0")
+  surplus = library.Surplus {
+    retention,
+    retention_by_occupancy: library.RetentionByOccupancy { industrial: 50 },
+    layers: [library.SurplusLayer { lines, placement: [Line { reinsurer: "A", share: 80 }] }],
+  }
+
+  program = library.Program {
+    contracts: [library.Contract { name: "S", cover: :surplus(surplus) }],
+  }
+
+  mill = library.Building { id: "mill", region: :maule, occupancy: :industrial, loss: 1000 }
+  expect library.settle(library.Losses([mill]), program) fails library.MissingSumInsured {
+    contract: "S",
+    building: "mill",
+  }
+
+  losses = library.Losses([library.Building { ..mill, sum_insured: 2000 }])
+  expect library.settle(losses, program).contracts[0].layers[0].cessions == [
+    library.Cession {
+      id: "mill",
+      sum_insured: 2000,
+      ceded: 200,
+      subject_loss: 1000,
+      layer_loss: 100,
+      recovery: 80,
+    },
+  ]
+}

@@ -11,7 +11,7 @@ import ./layers { Layer }
 import ./losses { Building, Losses, Occupancy }
 import ./money { Pesos }
 import ./names { Name }
-import ./payouts { Payment, Payout }
+import ./payouts { Cession, Payment, Payout }
 import ./placement { Line }
 import ./samples { house }
 import ./scope { Scope }
@@ -137,6 +137,7 @@ data LayerEntry {
   reinstatement_premium: Int,
   payments: List<Payment>,
   annual: AnnualUse?,
+  cessions: List<Cession> = [],
 }
 
 data ContractEntry { name: Text, subject_loss: Int, recovery: Int, layers: List<LayerEntry> }
@@ -149,6 +150,7 @@ fn layer_entry(payout: Payout) -> LayerEntry {
     reinstatement_premium: payout.reinstatement_premium,
     payments: payout.payments,
     annual: payout.annual,
+    cessions: payout.cessions,
   }
 }
 
@@ -219,13 +221,22 @@ fn Books.apply_surplus(
 ) {
   before = copy @sums
   for k, layer in terms.layers {
-    var within = List.filled(buildings.size, 0)
+    var cessions = List<Cession>(), within = List.filled(buildings.size, 0)
     for i, building in buildings {
       if not is_in_scope(scope, building) { continue }
       sum = before[i] else continue
       ceded = sums_ceded(terms, building, sum, @pace)[k]
       if ceded == 0 { continue }
       within[i] = ratio([min(seen[i], sum), ceded], [sum])
+      cessions.push(Cession {
+        id: building.id,
+        sum_insured: sum,
+        ceded,
+        subject_loss: seen[i],
+        layer_loss: within[i],
+        recovery: 0,
+      })
+
       @take_off(i, ratio([ceded, placed(layer.placement)], [hundred_percent]))
     }
 
@@ -233,6 +244,13 @@ fn Books.apply_surplus(
     loss = if layer.event_limit is some(limit) and limit < total { limit } else { total }
     paid = @charge(Borne { loss }, layer.placement)
     @credit(paid, within)
+
+    cessions.retain(row => row.layer_loss > 0)
+    for j, part in deal(paid, cessions.map(row => Int(row.layer_loss)), @pace) {
+      cessions[j].recovery = part
+    }
+
+    @contracts[@contracts.size - 1].layers[k].cessions = cessions
   }
 }
 

@@ -8,6 +8,16 @@ import ./placement { Line, Placement, placed_units, share_out }
 
 pub data Payment { reinsurer: Name, share: Share, recovery: Pesos, reinstatement_premium: Pesos }
 
+// What a surplus layer bears for one building.
+pub data Cession {
+  id: Name,
+  sum_insured: Pesos,   // What earlier contracts left of it.
+  ceded: Pesos,         // This layer's part of `sum_insured`.
+  subject_loss: Pesos,  // What earlier contracts left of the building's loss.
+  layer_loss: Pesos,    // Before the event limit.
+  recovery: Pesos,
+}
+
 pub type Payout {
   pub readonly loss: Pesos,  // What the whole layer bears, within its limits.
   pub readonly recovery: Pesos,
@@ -15,12 +25,14 @@ pub type Payout {
   pub readonly reinstatement_premium: Pesos,  // What the insurer owes, for the placed part only.
   pub readonly payments: List<Payment>,
   pub readonly annual: AnnualUse?,
+  // For a surplus, each building whose `layer_loss` is above 0, in the order of the losses.
+  pub readonly cessions: List<Cession> = [],
 }
   claim @recovery + @unplaced == @loss
   claim @recovery == @payments.sum(payment => payment.recovery)
   claim @reinstatement_premium == @payments.sum(payment => payment.reinstatement_premium)
 
-pub Payout is Json
+pub Payout is Json { skip cessions }
 
 // The reinsurers on these lines pay their shares of the layer's loss, and nobody pays the rest.
 // They're owed the same share of the premium.
@@ -67,6 +79,8 @@ internal fn Payout.new(loss: Pesos, placement: Placement, annual: AnnualUse? = n
   reinstatement_premium = premiums.sum()
   Payout { loss, recovery, unplaced: loss - recovery, reinstatement_premium, payments, annual }
 }
+
+internal fn Payout.itemize(edit self, take cessions: List<Cession>) { @cessions = cessions }
 
 // What a contract's layers pay, and which buildings they pay it for.
 internal data Response { layers: List<Payout>, by_building: List<Int> }

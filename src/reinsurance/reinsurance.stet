@@ -50,6 +50,7 @@ pub type Account = accounts.Account
 pub type Outcome = contracts.Outcome
 pub type Payout = payouts.Payout
 pub type Payment = payouts.Payment
+pub type Cession = payouts.Cession
 pub type AnnualUse = annual.AnnualUse
 pub type MissingSumInsured = contracts.MissingSumInsured
 

@@ -2,7 +2,7 @@
 
 import ./losses { Building, Occupancy }
 import ./money { Pesos, apportion, least_part, most_part, portion, whole }
-import ./payouts { Payout, Response }
+import ./payouts { Cession, Payout, Response }
 import ./placement { Placement, placed_part, placed_units }
 
 pub type Retention = Pesos where it > 0, "must be above 0"
@@ -153,8 +153,22 @@ internal fn Surplus.respond(self, buildings: [Building], sums: [Int], losses: [I
 
     slices = List.filled_by(losses.size, i => Int(layer_loss(losses[i], ceded[i], sums[i])))
     demand = slices.sum()
-    payout = Payout(min(demand, layer.event_limit else demand), layer.placement)
-    for i, recovery in apportion(payout.recovery, slices) { by_building[i] += recovery }
+    var payout = Payout(min(demand, layer.event_limit else demand), layer.placement)
+    var cessions = List<Cession>()
+    for i, recovery in apportion(payout.recovery, slices) {
+      if slices[i] == 0 { continue }
+      by_building[i] += recovery
+      cessions.push(Cession {
+        id: buildings[i].id,
+        sum_insured: sums[i],
+        ceded: ceded[i],
+        subject_loss: losses[i],
+        layer_loss: slices[i],
+        recovery,
+      })
+    }
+
+    payout.itemize(cessions)
     layers.push(payout)
     lines_below += layer.lines
   }
