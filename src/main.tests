@@ -6,6 +6,8 @@ import server/scenarios { CommandResult, run_command, write_file }
 
 const losses_csv: Str = embed "../example/losses.csv"
 const contracts_json: Str = embed "../example/contracts.json"
+const surplus_csv: Str = embed "../example/surplus.csv"
+const surplus_json: Str = embed "../example/surplus.json"
 const statement: Str = embed "../example/statement.txt"
 
 fn with_example(scene: fn()) {
@@ -36,6 +38,22 @@ test "the example's buildings" with scenarios {
 
       """
     expect run_command("losses.csv contracts.json --format buildings")
+      == CommandResult { stdout: sheet }
+  })
+}
+
+test "the example surplus's cessions" with scenarios {
+  with_example(() => {
+    write_file("surplus.csv", surplus_csv)
+    write_file("surplus.json", surplus_json)
+    sheet = """
+      contract,layer,id,sum_insured,ceded,subject_loss,layer_loss,recovery
+      Surplus,1,shop,400,300,200,150,120
+      Surplus,1,mill,2000,200,1000,100,80
+      Surplus,2,mill,2000,250,1000,125,100
+
+      """
+    expect run_command("surplus.csv surplus.json --format cessions")
       == CommandResult { stdout: sheet }
   })
 }
@@ -133,11 +151,13 @@ test "damaged input is refused or settled, with no panic or hang" (
   position: u16,
   new_byte: u8?,
 ) {
-  losses_text: Text = if is_losses { damaged(losses_csv, position, new_byte) } else { losses_csv }
-  terms: Text = if is_losses { contracts_json } else { damaged(contracts_json, position, new_byte) }
+  (sheet, contracts) = each((losses_csv, contracts_json), (surplus_csv, surplus_json))
+  losses_text: Text = if is_losses { damaged(sheet, position, new_byte) } else { sheet }
+  terms: Text = if is_losses { contracts } else { damaged(contracts, position, new_byte) }
   tasks.isolated(limits: tasks.Limits { cpu: :total(1s), memory: 1 << 28 }, () => {
     losses = input.read_losses(losses_text) catch _ { return }
     program = input.read_program(terms) catch _ { return }
-    _ = report.write(format, losses, settle(losses, program))
+    settlement = settle(losses, program) catch _ { return }
+    _ = report.write(format, losses, settlement)
   })
 }

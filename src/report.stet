@@ -5,13 +5,14 @@ import json
 import unicode
 import ./reinsurance/reinsurance { Losses, Outcome, Payout, Settlement }
 
-pub type Format = statement | json | buildings
+pub type Format = statement | json | buildings | cessions
 
 pub fn write(format: Format, losses: Losses, settlement: Settlement) -> Text {
   match format {
     :statement => statement(settlement)
     :json => json.encode(settlement) + "\n"
     :buildings => buildings(losses, settlement)
+    :cessions => cessions(settlement)
   }
 }
 
@@ -22,6 +23,32 @@ fn buildings(losses: Losses, settlement: Settlement) -> Text {
   for i, building in losses.buildings {
     retained = settlement.retained_by_building[i]
     sheet.write_row([building.id, "{building.loss}", "{building.loss - retained}", "{retained}"])
+  }
+
+  sheet.take_text()
+}
+
+// A sheet of what each surplus layer bears for each building.
+fn cessions(settlement: Settlement) -> Text {
+  var sheet = csv.Writer.for_people(',', [:words, :general, :words], line_ending: :lf)
+  sheet.write_row([
+    "contract", "layer", "id", "sum_insured", "ceded", "subject_loss", "layer_loss", "recovery",
+  ])
+  for outcome in settlement.contracts {
+    for at, payout in outcome.layers {
+      for cession in payout.cessions {
+        sheet.write_row([
+          outcome.contract,
+          "{at + 1}",
+          cession.id,
+          "{cession.sum_insured}",
+          "{cession.ceded}",
+          "{cession.subject_loss}",
+          "{cession.layer_loss}",
+          "{cession.recovery}",
+        ])
+      }
+    }
   }
 
   sheet.take_text()

@@ -7,7 +7,7 @@ example="$(dirname "$0")/../example"
 
 # The caller redirects standard output to somewhere that loses it.
 expect_lost() {
-  for option in --format=statement --format=json --format=buildings --help; do
+  for option in --format=statement --format=json --format=buildings --format=cessions --help; do
     code=0
     "$PROGRAM" "$example/losses.csv" "$example/contracts.json" $option 2> err || code=$?
     if [ "$code" != 3 ] || ! grep -qF 'quake-loss: the output is incomplete' err; then
