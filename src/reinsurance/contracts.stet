@@ -45,10 +45,13 @@ fn premiums_fit(contracts: [Contract]) -> Bool {
     invariant total == contracts[..at].sum(done => done.cover.full_price())
 
     (:per_risk(tower) | :catastrophe(tower)) = contract.cover else continue
+    prove contract.cover.full_price() == tower.sum(layer => layer.full_price())
+    prove total + contract.cover.full_price() <= contracts.sum(each => each.cover.full_price())
     spec earlier = total
     for k, layer in tower {
       invariant total == earlier + tower[..k].sum(done => done.full_price())
 
+      prove tower[..k + 1].sum(done => done.full_price()) <= tower.sum(each => each.full_price())
       terms = layer.annual else continue
       most = terms.most_premium() else return false
       total = total.checked_add(most) else return false
@@ -215,12 +218,26 @@ internal fn Contract.apply(
 
 // Takes what this contract was ceded out of `sums`, which is what remains of each sum insured.
 internal fn Contract.take_off(self, buildings: [Building], edit sums: List<Int>) {
+  proved require sums.size == buildings.size and every sum in sums { sum >= 0 }
+  claim never panics
+  claim sums.size == buildings.size and every i, building in buildings {
+    sums[i] >= 0 and sums[i] == @leaves(building, (old sums)[i])
+  }
+
   for i, building in buildings {
+    invariant sums.size == buildings.size and every j in 0..sums.size {
+      sums[j] >= 0
+        and sums[j] == if j < i { @leaves(buildings[j], (old sums)[j]) } else { (old sums)[j] }
+    }
+
     if @scope.covers(building) { sums[i] = @cover.sum_left(building.occupancy, sums[i]) }
   }
 }
 
 fn Cover.sum_left(self, occupancy: Occupancy, sum_insured: Pesos) -> Pesos {
+  claim never panics
+  claim result == sum_insured - @placed_sum(occupancy, sum_insured)
+
   match self {
     :quota_share(terms) => terms.sum_left(sum_insured)
     :surplus(terms) => terms.sum_left(occupancy, sum_insured)
@@ -237,15 +254,16 @@ spec fn Cover.placed_sum(self, occupancy: Occupancy, sum_insured: Int) -> Int {
   }
 }
 
-// What these contracts leave of a building's sum insured.
+// What this contract leaves of a building's sum insured.
+spec fn Contract.leaves(self, building: Building, sum_insured: Int) -> Int {
+  if not @scope.covers(building) { return sum_insured }
+  sum_insured - @cover.placed_sum(building.occupancy, sum_insured)
+}
+
+// What these contracts leave of it, one after another.
 spec fn sum_after(contracts: [Contract], building: Building) -> Int {
   last = contracts.last() else return building.sum_insured else 0
-  sum = sum_after(contracts[..contracts.size - 1], building)
-  if last.scope.covers(building) {
-    sum - last.cover.placed_sum(building.occupancy, sum)
-  } else {
-    sum
-  }
+  last.leaves(building, sum_after(contracts[..contracts.size - 1], building))
 }
 
 pub spec fn sums_after(contracts: [Contract], buildings: [Building]) -> [Int] {
@@ -261,7 +279,26 @@ MissingSumInsured is Shown {
   }
 }
 
+pub spec fn Contract.lacks_sum_of(self, building: Building) -> Bool {
+  @cover is :surplus(_)
+    and @scope.covers(building)
+    and building.loss > 0
+    and building.sum_insured is none
+}
+
+// It names the first contract that lacks a sum insured, and that contract's first such building.
+pub spec fn MissingSumInsured.is_first(self, contracts: [Contract], buildings: [Building]) -> Bool {
+  contract = contracts.first_where(each => buildings.any(building => each.lacks_sum_of(building)))
+    else return false
+  building = buildings.first_where(each => contract.lacks_sum_of(each)) else return false
+  @contract == contract.name and @building == building.id
+}
+
 internal fn Program.missing_sum_insured(self, buildings: [Building]) -> MissingSumInsured? {
+  claim (result is not none)
+    == @contracts.any(contract => buildings.any(building => contract.lacks_sum_of(building)))
+  claim if result is some(missing) { missing.is_first(@contracts, buildings) }
+
   for contract in @contracts {
     if contract.cover is not :surplus(_) { continue }
     for building in buildings {

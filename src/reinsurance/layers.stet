@@ -45,6 +45,7 @@ pub spec fn Layer.allows(self, payout: Payout) -> Bool {
     and (if @spare_after(payout.loss) is some(spare) { spare >= 0 })
     and payout.is_shared_by(@placement)
     and @charges(payout)
+    and payout.cessions.is_empty()
 }
 
 // The year's record moves on by the layer's loss, and the premium is the price of restoring that.

@@ -63,8 +63,17 @@ pub spec fn Payout.charges_only_for_use(self) -> Bool {
   after.restored <= @loss and (after.restored > 0 or @reinstatement_premium == 0)
 }
 
+// The layer bears nothing but what's in its cessions, and for no building more than was ceded. They
+// add up to its recovery.
+pub spec fn Payout.is_itemized(self) -> Bool {
+  @loss <= @cessions.sum(cession => cession.layer_loss)
+    and @recovery == @cessions.sum(cession => cession.recovery)
+    and every cession in @cessions { cession.recovery <= cession.layer_loss <= cession.ceded }
+}
+
 internal fn Payout.new(loss: Pesos, placement: Placement, annual: AnnualUse? = none) -> Payout {
   claim result.loss == loss and result.annual == annual and result.is_shared_by(placement)
+  claim result.cessions.is_empty()
 
   recoveries = share_out(loss, placement)
   premiums = share_out(annual?.premium else 0, placement)

@@ -15,6 +15,8 @@ internal spec fn placed_units(lines: [Line]) -> Int { lines.sum(line => line.sha
 
 // The underwritten part of an amount that's given for the whole layer, rounded down.
 internal fn placed_part(amount: Pesos, placement: Placement) -> Pesos {
+  claim result == amount * placed_units(placement) / whole and result <= amount
+
   portion(amount, placement.sum(line => line.share.units), whole)
 }
 

@@ -16,6 +16,7 @@ pub spec fn QuotaShare.allows(self, payout: Payout) -> Bool {
     and payout.is_shared_by(@placement)
     and payout.annual is none
     and payout.reinstatement_premium == 0
+    and payout.cessions.is_empty()
 }
 
 // The payout is the cession of `total`, rounded down, or the event limit if that's less.
@@ -45,6 +46,9 @@ pub spec fn QuotaShare.placed_sum(self, sum_insured: Int) -> Int {
 
 // What it leaves of a building's sum insured, for a later surplus.
 internal fn QuotaShare.sum_left(self, sum_insured: Pesos) -> Pesos {
+  claim never panics
+  claim result == sum_insured - @placed_sum(sum_insured)
+
   placed = @placement.sum(line => line.share.units)
   sum_insured - portion(sum_insured, @cession.units * placed, whole * whole)
 }

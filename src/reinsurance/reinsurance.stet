@@ -4,7 +4,7 @@
 import json { Json }
 import ./accounts { by_reinsurer, lines_of, payments_in, premium_to, recovery_from }
 import ./annual
-import ./contracts { Trail }
+import ./contracts { Trail, sums_after }
 import ./layers
 import ./losses
 import ./money
@@ -72,6 +72,9 @@ pub fn settle(losses: Losses, program: Program) -> Settlement {
 
   claim never panics
   claim terminates
+  claim fails
+    == program.contracts.any(contract => buildings.any(building => contract.lacks_sum_of(building)))
+  claim if fails MissingSumInsured(missing) { missing.is_first(program.contracts, buildings) }
 
   // Recoveries and the retained loss add up to the original loss, however they're itemized.
   claim if succeeds { result.loss == buildings.sum(building => building.loss) }
@@ -160,6 +163,16 @@ pub fn settle(losses: Losses, program: Program) -> Settlement {
     }
   }
 
+  // A surplus layer bears no more for a building than was ceded, and its rows add up to its
+  // recovery.
+  claim if succeeds {
+    every k, outcome in result.contracts {
+      if program.contracts[k].cover is :surplus(_) {
+        every payout in outcome.layers { payout.is_itemized() }
+      }
+    }
+  }
+
   // No building recovers more than it lost, and one that no contract covers recovers nothing.
   claim if succeeds { result.retained_by_building.size == buildings.size }
   claim if succeeds {
@@ -185,6 +198,11 @@ pub fn settle(losses: Losses, program: Program) -> Settlement {
     invariant outcomes.size == at
     invariant outcomes.sum(outcome => outcome.layers.sum(layer => layer.reinstatement_premium))
       <= program.contracts[..at].sum(done => done.cover.full_price())
+    invariant sums.size == buildings.size and every sum in sums { sum >= 0 }
+    invariant if last_surplus is some(last) and at <= last {
+      sums == sums_after(program.contracts[..at], buildings)
+    }
+
     invariant trail.follows(program.contracts[..at], buildings, outcomes, left)
 
     outcomes.push(contract.apply(losses.buildings, sums, edit left))

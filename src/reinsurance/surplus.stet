@@ -1,7 +1,7 @@
 // A surplus treaty, which takes a different percentage of each building, set by its sum insured.
 
 import ./losses { Building, Occupancy }
-import ./money { Pesos, apportion, least_part, most_part, portion, whole }
+import ./money { Pesos, apportion, is_in_proportion, least_part, most_part, portion, whole }
 import ./payouts { Cession, Payout, Response }
 import ./placement { Placement, placed_part, placed_units }
 
@@ -61,12 +61,14 @@ spec fn Surplus.slices(self, k: Int, buildings: [Building], sums: [Int], losses:
     .map(i => loss_on(@ceded_to(k, buildings[i].occupancy, sums[i]), sums[i], losses[i]))
 }
 
-// The payout is within the event limit, is shared as it was placed, and has nothing to reinstate.
+// The payout is within the event limit, is shared as it was placed, has nothing to reinstate, and
+// is accounted for building by building.
 pub spec fn SurplusLayer.allows(self, payout: Payout) -> Bool {
   (if @event_limit is some(limit) { payout.loss <= limit })
     and payout.is_shared_by(@placement)
     and payout.annual is none
     and payout.reinstatement_premium == 0
+    and payout.is_itemized()
 }
 
 // Layer k bears the total of its losses on the buildings, or its event limit if that's less.
@@ -80,7 +82,42 @@ pub spec fn Surplus.owes(
 ) -> Bool {
   layer = @layers.get(k) else return false
   demand = @slices(k, buildings, sums, losses).sum()
-  payout.loss == min(demand, layer.event_limit else demand) and layer.allows(payout)
+  payout.loss == min(demand, layer.event_limit else demand)
+    and layer.allows(payout)
+    and @lists(k, buildings, sums, losses, payout)
+}
+
+// The payout has a cession for just the buildings on which layer k has a loss, in their order. None
+// of them reaches into its building's retention.
+spec fn Surplus.lists(
+  self,
+  k: Int,
+  buildings: [Building],
+  sums: [Int],
+  losses: [Int],
+  payout: Payout,
+) -> Bool {
+  slices = @slices(k, buildings, sums, losses)
+  listed = positions_above_zero(slices, slices.size)
+  payout.cessions.size == listed.size and every j, i in listed {
+    cession = payout.cessions[j]
+    cession.id == buildings[i].id
+      and cession.sum_insured == sums[i]
+      and cession.ceded == @ceded_to(k, buildings[i].occupancy, sums[i])
+      and cession.subject_loss == losses[i]
+      and cession.layer_loss == slices[i]
+      and is_in_proportion(cession.recovery, payout.recovery, slices[i], slices.sum())
+      and @retention_for(buildings[i].occupancy) + cession.ceded <= cession.sum_insured
+  }
+}
+
+// Which of the first `count` amounts are above 0.
+spec fn positions_above_zero(amounts: [Int], count: Int) -> [Int] {
+  claim every i in result { 0 <= i < min(count, amounts.size) and amounts[i] > 0 }
+
+  if not 0 < count <= amounts.size { return [] }
+  earlier = positions_above_zero(amounts, count - 1)
+  if amounts[count - 1] > 0 { earlier + [count - 1] } else { earlier }
 }
 
 // Each layer's recovery goes to the buildings in proportion to its losses on them, with each part
@@ -133,6 +170,10 @@ spec fn Surplus.most_credit(
 // The part of a sum insured that's ceded to this layer. `lines_below` counts the lines of the lower
 // layers, and one for the insurer's own.
 fn SurplusLayer.ceded(self, sum_insured: Pesos, retention: Retention, lines_below: i128) -> Pesos {
+  proved require lines_below >= 0
+  claim never panics
+  claim result == min(max(sum_insured - lines_below * retention, 0), @lines * retention)
+
   // Past this test, the lines below come to no more than the sum insured, so they can't overflow.
   if lines_below > sum_insured / retention { return 0 }
   Int(min(sum_insured - lines_below * retention, i128(@lines) * retention))
@@ -140,40 +181,207 @@ fn SurplusLayer.ceded(self, sum_insured: Pesos, retention: Retention, lines_belo
 
 // A layer's loss on one building, before its event limit.
 fn layer_loss(loss: Pesos, ceded: Pesos, sum_insured: Pesos) -> Pesos {
+  proved require ceded <= sum_insured
+  claim never panics
+  claim result == loss_on(ceded, sum_insured, loss) and result <= min(loss, ceded)
+
   if sum_insured == 0 { 0 } else { portion(min(loss, sum_insured), ceded, sum_insured) }
 }
 
 // `sums` and `losses` are what earlier contracts left of each building's sum insured and loss.
 internal fn Surplus.respond(self, buildings: [Building], sums: [Int], losses: [Int]) -> Response {
-  var layers = List<Payout>(), by_building = List.filled(losses.size, 0), lines_below = i128(1)
-  for layer in @layers {
-    ceded = List.filled_by(losses.size, i => {
-      Int(layer.ceded(sums[i], @retention_for(buildings[i].occupancy), lines_below))
-    })
+  proved require buildings.size == sums.size == losses.size
+  proved require every sum in sums { sum >= 0 }
+  proved require every loss in losses { loss >= 0 }
+  proved require losses.sum() <= Int.max_value()
+  claim never panics
+  claim result.fits(losses) and result.layers.size == @layers.size
+  claim every k, payout in result.layers { @owes(k, buildings, sums, losses, payout) }
+  claim @spreads(result.by_building, buildings, sums, losses, result.layers)
 
-    slices = List.filled_by(losses.size, i => Int(layer_loss(losses[i], ceded[i], sums[i])))
-    demand = slices.sum()
-    var payout = Payout(min(demand, layer.event_limit else demand), layer.placement)
-    var cessions = List<Cession>()
-    for i, recovery in apportion(payout.recovery, slices) {
-      if slices[i] == 0 { continue }
-      by_building[i] += recovery
-      cessions.push(Cession {
-        id: buildings[i].id,
-        sum_insured: sums[i],
-        ceded: ceded[i],
-        subject_loss: losses[i],
-        layer_loss: slices[i],
-        recovery,
-      })
+  var layers = List<Payout>(), by_building = List.filled(losses.size, 0), lines_below = i128(1)
+
+  // What the whole of the layers so far would bear for each building, with no event limits.
+  spec var borne = range_list(0, losses.size).map(_ => 0)
+  for at, layer in @layers {
+    invariant layers.size == at and by_building.size == losses.size and borne.size == losses.size
+    invariant lines_below == 1 + @layers[..at].sum(lower => lower.lines)
+    invariant at < lines_below <= 1 + at * Int.max_value()
+    invariant by_building.sum() == layers.sum(payout => payout.recovery)
+    invariant by_building.sum() + layers.sum(payout => payout.unplaced) <= borne.sum()
+    invariant every i in 0..losses.size { 0 <= by_building[i] <= borne[i] <= losses[i] }
+    invariant every i in 0..losses.size {
+      borne[i]
+        <= loss_below(lines_below * @retention_for(buildings[i].occupancy), sums[i], losses[i])
     }
 
-    payout.itemize(cessions)
+    invariant every k in 0..at { @owes(k, buildings, sums, losses, layers[k]) }
+    invariant @spreads(by_building, buildings, sums, losses, layers)
+
+    spec slices = @slices(at, buildings, sums, losses)
+    (payout, parts) = @pay(at, lines_below, buildings, sums, losses)
+    prove every i in 0..losses.size {
+      borne[i] + slices[i]
+        <= loss_below(
+          (lines_below + layer.lines) * @retention_for(buildings[i].occupancy),
+          sums[i],
+          losses[i],
+        )
+        <= losses[i]
+    } by {
+      reaches_higher(
+        lines_below,
+        layer.lines,
+        @retention_for(buildings[i].occupancy),
+        sums[i],
+        losses[i],
+      )
+    }
+
+    spec earlier = by_building
+    for i, recovery in parts {
+      invariant by_building.size == losses.size
+      invariant by_building.sum() == earlier.sum() + parts[..i].sum()
+      invariant every j in 0..losses.size {
+        by_building[j] == earlier[j] + if j < i { parts[j] } else { 0 }
+      }
+
+      by_building[i] += recovery
+    }
+
+    spec lower = borne
+    spec borne = range_list(0, losses.size).map(i => lower[i] + slices[i])
+    prove borne.sum() == lower.sum() + slices.sum()
     layers.push(payout)
     lines_below += layer.lines
   }
 
+  prove borne.sum() <= losses.sum()
   Response { layers, by_building }
+}
+
+// The part of a loss that goes with the first `top` pesos of the sum insured.
+spec fn loss_below(top: Int, sum_insured: Int, loss: Int) -> Int {
+  loss_on(min(top, sum_insured), sum_insured, loss)
+}
+
+proof fn reaches_higher(lines_below: Int, lines: Int, retention: Int, sum_insured: Int, loss: Int) {
+  spec below = lines_below * retention
+  spec ceded = min(max(sum_insured - below, 0), lines * retention)
+
+  require lines_below >= 0, lines >= 0, retention >= 0, sum_insured >= 0, loss >= 0
+
+  claim loss_below(below, sum_insured, loss) + loss_on(ceded, sum_insured, loss)
+    <= loss_below((lines_below + lines) * retention, sum_insured, loss)
+    <= loss
+}
+
+// Returns what layer k pays, and each building's part of that.
+fn Surplus.pay(
+  self,
+  k: Size,
+  lines_below: i128,
+  buildings: [Building],
+  sums: [Int],
+  losses: [Int],
+) -> (Payout, List<Int>) {
+  spec owed = @slices(k, buildings, sums, losses)
+
+  proved require k < @layers.size and lines_below == 1 + @layers[..k].sum(lower => lower.lines)
+  proved require buildings.size == sums.size == losses.size
+  proved require every sum in sums { sum >= 0 }
+  proved require every loss in losses { loss >= 0 }
+  proved require losses.sum() <= Int.max_value()
+  claim never panics
+  claim @owes(k, buildings, sums, losses, result.0)
+  claim result.1.size == losses.size and result.1.sum() == result.0.recovery
+  claim every i in 0..losses.size { 0 <= result.1[i] <= owed[i] }
+  claim every i in 0..losses.size {
+    least_part(result.0.recovery, owed[i], owed.sum())
+      <= result.1[i]
+      <= most_part(result.0.recovery, owed[i], owed.sum())
+  }
+
+  layer = @layers[k]
+  ceded = List.filled_by(losses.size, i => {
+    Int(layer.ceded(sums[i], @retention_for(buildings[i].occupancy), lines_below))
+  })
+
+  prove every i in 0..losses.size { ceded[i] == @ceded_to(k, buildings[i].occupancy, sums[i]) }
+  prove every i in 0..losses.size {
+    ceded[i] == 0 or 0 < ceded[i] <= sums[i] - @retention_for(buildings[i].occupancy)
+  }
+
+  slices = List.filled_by(losses.size, i => Int(layer_loss(losses[i], ceded[i], sums[i])))
+  prove slices == owed
+  prove every i in 0..losses.size { 0 <= slices[i] <= min(losses[i], ceded[i]) }
+  prove slices.sum() <= losses.sum()
+  demand = slices.sum()
+  var payout = Payout(min(demand, layer.event_limit else demand), layer.placement)
+  parts = apportion(payout.recovery, slices)
+  payout.itemize(cessions(buildings, sums, ceded, losses, slices, parts))
+  (payout, parts)
+}
+
+// Each list has one item for each building.
+fn cessions(
+  buildings: [Building],
+  sums: [Int],
+  ceded: [Int],
+  losses: [Int],
+  slices: [Int],
+  parts: [Int],
+) -> List<Cession> {
+  spec listed = positions_above_zero(slices, slices.size)
+
+  proved require buildings.size
+    == sums.size
+    == ceded.size
+    == losses.size
+    == slices.size
+    == parts.size
+  proved require every i in 0..slices.size {
+    0 <= parts[i] <= slices[i] <= min(losses[i], ceded[i]) and sums[i] >= 0
+  }
+
+  claim never panics
+  claim result.sum(cession => cession.layer_loss) == slices.sum()
+  claim result.sum(cession => cession.recovery) == parts.sum()
+  claim result.size == listed.size and every j, i in listed {
+    result[j].id == buildings[i].id
+      and result[j].sum_insured == sums[i]
+      and result[j].ceded == ceded[i]
+      and result[j].subject_loss == losses[i]
+      and result[j].layer_loss == slices[i]
+      and result[j].recovery == parts[i]
+  }
+
+  var rows = List<Cession>()
+  for at, slice in slices {
+    invariant rows.sum(cession => cession.layer_loss) == slices[..at].sum()
+    invariant rows.sum(cession => cession.recovery) == parts[..at].sum()
+    invariant rows.size == positions_above_zero(slices, at).size
+      and every j, i in positions_above_zero(slices, at) {
+        rows[j].id == buildings[i].id
+          and rows[j].sum_insured == sums[i]
+          and rows[j].ceded == ceded[i]
+          and rows[j].subject_loss == losses[i]
+          and rows[j].layer_loss == slices[i]
+          and rows[j].recovery == parts[i]
+      }
+
+    if slice == 0 { continue }
+    rows.push(Cession {
+      id: buildings[at].id,
+      sum_insured: sums[at],
+      ceded: ceded[at],
+      subject_loss: losses[at],
+      layer_loss: slice,
+      recovery: parts[at],
+    })
+  }
+
+  rows
 }
 
 // How much of a sum insured its reinsurers take on, which is rounded down for each layer.
@@ -185,9 +393,19 @@ pub spec fn Surplus.placed_sum(self, occupancy: Occupancy, sum_insured: Int) -> 
 
 // What it leaves of a building's sum insured, for a later surplus.
 internal fn Surplus.sum_left(self, occupancy: Occupancy, sum_insured: Pesos) -> Pesos {
+  claim never panics
+  claim result == sum_insured - @placed_sum(occupancy, sum_insured)
+
   retention = @retention_for(occupancy)
   var left: Int = sum_insured, lines_below = i128(1)
-  for layer in @layers {
+  for at, layer in @layers {
+    invariant lines_below == 1 + @layers[..at].sum(lower => lower.lines)
+    invariant at < lines_below <= 1 + at * Int.max_value()
+    invariant max(sum_insured - lines_below * retention, 0) <= left <= sum_insured
+    invariant sum_insured - left == range_list(0, at).sum(k => {
+      @ceded_to(k, occupancy, sum_insured) * placed_units(@layers[k].placement) / whole
+    })
+
     left -= placed_part(layer.ceded(sum_insured, retention, lines_below), layer.placement)
     lines_below += layer.lines
   }
