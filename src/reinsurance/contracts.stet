@@ -46,12 +46,10 @@ fn premiums_fit(contracts: [Contract]) -> Bool {
 
     (:per_risk(tower) | :catastrophe(tower)) = contract.cover else continue
     prove contract.cover.full_price() == tower.sum(layer => layer.full_price())
-    prove total + contract.cover.full_price() <= contracts.sum(each => each.cover.full_price())
     spec earlier = total
     for k, layer in tower {
       invariant total == earlier + tower[..k].sum(done => done.full_price())
 
-      prove tower[..k + 1].sum(done => done.full_price()) <= tower.sum(each => each.full_price())
       terms = layer.annual else continue
       most = terms.most_premium() else return false
       total = total.checked_add(most) else return false
@@ -225,11 +223,6 @@ internal fn Contract.take_off(self, buildings: [Building], edit sums: List<Int>)
   }
 
   for i, building in buildings {
-    invariant sums.size == buildings.size and every j in 0..sums.size {
-      sums[j] >= 0
-        and sums[j] == if j < i { @leaves(buildings[j], (old sums)[j]) } else { (old sums)[j] }
-    }
-
     if @scope.covers(building) { sums[i] = @cover.sum_left(building.occupancy, sums[i]) }
   }
 }

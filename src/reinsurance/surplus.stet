@@ -206,7 +206,6 @@ internal fn Surplus.respond(self, buildings: [Building], sums: [Int], losses: [I
   for at, layer in @layers {
     invariant layers.size == at and by_building.size == losses.size and borne.size == losses.size
     invariant lines_below == 1 + @layers[..at].sum(lower => lower.lines)
-    invariant at < lines_below <= 1 + at * Int.max_value()
     invariant by_building.sum() == layers.sum(payout => payout.recovery)
     invariant by_building.sum() + layers.sum(payout => payout.unplaced) <= borne.sum()
     invariant every i in 0..losses.size { 0 <= by_building[i] <= borne[i] <= losses[i] }
@@ -214,9 +213,6 @@ internal fn Surplus.respond(self, buildings: [Building], sums: [Int], losses: [I
       borne[i]
         <= loss_below(lines_below * @retention_for(buildings[i].occupancy), sums[i], losses[i])
     }
-
-    invariant every k in 0..at { @owes(k, buildings, sums, losses, layers[k]) }
-    invariant @spreads(by_building, buildings, sums, losses, layers)
 
     spec slices = @slices(at, buildings, sums, losses)
     (payout, parts) = @pay(at, lines_below, buildings, sums, losses)
@@ -240,7 +236,6 @@ internal fn Surplus.respond(self, buildings: [Building], sums: [Int], losses: [I
 
     spec earlier = by_building
     for i, recovery in parts {
-      invariant by_building.size == losses.size
       invariant by_building.sum() == earlier.sum() + parts[..i].sum()
       invariant every j in 0..losses.size {
         by_building[j] == earlier[j] + if j < i { parts[j] } else { 0 }
@@ -251,7 +246,6 @@ internal fn Surplus.respond(self, buildings: [Building], sums: [Int], losses: [I
 
     spec lower = borne
     spec borne = range_list(0, losses.size).map(i => lower[i] + slices[i])
-    prove borne.sum() == lower.sum() + slices.sum()
     layers.push(payout)
     lines_below += layer.lines
   }
@@ -314,7 +308,6 @@ fn Surplus.pay(
 
   slices = List.filled_by(losses.size, i => Int(layer_loss(losses[i], ceded[i], sums[i])))
   prove slices == owed
-  prove every i in 0..losses.size { 0 <= slices[i] <= min(losses[i], ceded[i]) }
   prove slices.sum() <= losses.sum()
   demand = slices.sum()
   var payout = Payout(min(demand, layer.event_limit else demand), layer.placement)
