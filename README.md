@@ -18,11 +18,13 @@ Retained by the insurer   1,929,250,001
 Total                    18,195,000,001            485,850,000
 ```
 Each contract follows, layer by layer, as in [example/statement.txt](example/statement.txt).
-`--format json` prints the whole settlement for another program, and `--format buildings` prints a
-CSV of each building's recovery. It exits with 1 for a mistake in a file, 2 for a wrong command line
-or a file that can't be read, and 3 if output was lost, even to a pipe that its reader closed.
-A million buildings go through the example's contracts in about a second. Every contract looks at
-every building, even if its scope names just one, so a thousand such contracts take about 40 seconds.
+`--format json` prints the settlement for another program, `--format buildings` prints a CSV of each
+building's recovery, and `--format cessions` prints one of what each surplus layer bears for each
+building. It exits with 1 for a mistake in a file, 2 for a wrong command line or a file that can't be
+read, and 3 if output was lost, even to a pipe that its reader closed.
+A million buildings go through the example's contracts in about a second, and through a surplus of
+two layers in about two. Every contract looks at every building, even if its scope names just one, so
+a thousand such contracts take about 40 seconds.
 
 Amounts are whole pesos. Percentages are numbers such as `12.5`, with up to six places.
 
@@ -42,13 +44,14 @@ building has to pass every list that's given.
 | Cover | It takes | Its terms |
 |-|-|-|
 | `quota_share` | A percentage of the loss | `cession`, `placement`, and an optional `event_limit` |
+| `surplus` | A percentage for each building, set by its sum insured | See below |
 | `per_risk` | Each building's loss above a threshold | A list of layers, from the bottom up |
 | `catastrophe` | A slice of the earthquake's total | The same |
 
 The layers of one contract all see the same loss, and can't overlap. A layer's amounts are for 100%
 of it, however much was placed.
 
-| A layer's term | Meaning |
+| A per-risk or catastrophe layer's term | Meaning |
 |-|-|
 | `attachment`, `limit` | It covers up to `limit` pesos above the first `attachment` |
 | `placement` | Each `reinsurer` and its `share`. What they leave of 100% stays with the insurer |
@@ -57,6 +60,27 @@ of it, however much was placed.
 | `annual.premium` | The year's premium |
 | `annual.reinstatements` | The price of each, in percent of `premium`. `[0, 100]` is one free and one at full price, so the year's cover is three times `limit` |
 | `annual.used` | What it has already borne this year. For an aftershock, copy this from the last settlement |
+
+**A surplus** is written as in [example/surplus.json](example/surplus.json). It needs the sum insured
+of every building in its scope that has a loss, and the command exits with 1 if one is missing.
+
+| A surplus's term | Meaning |
+|-|-|
+| `retention` | What the insurer keeps of each building's sum insured |
+| `retention_by_occupancy` | Optional. It replaces `retention` for the occupancies that it lists |
+| `layers` | From the bottom up. Each takes up to `lines` times the retention, and has a `placement` and an optional `event_limit`, as above |
+
+```sh
+tmp/quake-loss example/surplus.csv example/surplus.json --format cessions
+```
+```text
+contract,layer,id,sum_insured,ceded,subject_loss,layer_loss,recovery
+Surplus,1,shop,400,300,200,150,120
+Surplus,1,mill,2000,200,1000,100,80
+Surplus,2,mill,2000,250,1000,125,100
+```
+There's a row wherever `layer_loss`, which is before the event limit, is above 0. `sum_insured` and
+`subject_loss` are what earlier contracts left.
 
 [NOTES.md](NOTES.md) has the rounding rules, and the others that the spec leaves open.
 
@@ -80,14 +104,22 @@ fn main() {
   Console.print("The insurer keeps {settlement.retained}")
 }
 ```
-`Losses(…)` fails if a building is listed twice or the total is too large to hold. `settle` can't
-fail, and changes nothing. Terms that break a type's rule, such as shares over 100%, panic where
-they're built. If they come from outside, read them with `json.decode_strict<Program>`, which fails
-and says where. Check a building's id with `Name.of(unicode.nfc(id))`, which is none if it's refused.
+`Losses(…)` fails if a building is listed twice or the total is too large to hold. `settle` changes
+nothing, and fails only with `MissingSumInsured`, which names the `contract` and the `building`.
+Terms that break a type's rule, such as shares over 100%, panic where they're built. If they come
+from outside, read them with `json.decode_strict<Program>`, which fails and says where. Check a
+building's id with `Name.of(unicode.nfc(id))`, which is none if it's refused. To read a sheet with no
+`sum_insured` column by `csv.decode<Building>`, list that column in `allow_missing`.
+
+A surplus is `:surplus(Surplus { … })`, as in [src/caller.tests](src/caller.tests). The rows of the
+sheet of cessions are in `settlement.contracts[c].layers[k].cessions`, where the contract's name is
+`settlement.contracts[c].contract` and the layer's number is `k + 1`. The JSON leaves them out.
 
 ## What's proved, and what isn't
 Proved of `settle`, for all the losses and programs that can be built:
-- It returns a settlement, and nothing overflows or panics, as long as memory lasts.
+- It returns a settlement, unless a building in a surplus's scope has a loss and no sum insured. Then
+  it always fails, and names the first such contract and its first such building. Nothing overflows
+  or panics, as long as memory lasts.
 - Recoveries plus the retained loss equal the original loss to the peso, whether they're added up by
   reinsurer, by contract, by layer or by building.
 - The contracts apply in order. Each sees just what the earlier ones left of the buildings in its
@@ -102,22 +134,30 @@ Proved of `settle`, for all the losses and programs that can be built:
 - A reinsurer's totals are the sums of its own lines, and only a reinsurer with a line is listed.
 - A layer's used, remaining and restored cover follow exactly from its loss and its annual terms.
   Each reinstatement is charged at its own rate for the cover that it restores. Nothing is charged
-  when nothing is restored, and a quota share never charges.
+  when nothing is restored, and a quota share or a surplus never charges.
 - No building recovers more than it lost. Its part of a contract's recovery is within a peso of its
-  proportion, or for a per-risk contract, within a peso for each layer.
+  proportion, or for a per-risk contract or a surplus, within a peso for each layer.
+- A surplus sees just the sum insured that earlier quota shares and surpluses left. Each layer is
+  ceded exactly its own lines of that, and its loss on a building is the same part of the loss.
+- A surplus layer never bears more for a building than the sum ceded to it, and nothing for one within
+  its retention. Looking up which retention an occupancy has is only tested.
+- A surplus layer's cessions list just the buildings on which it has a loss, in order, and add up to
+  its recovery, to the peso. Each one's recovery is within a peso of its proportion, and its other
+  amounts are exact. No other kind of layer has cessions.
 
 Where the proofs stop:
-- They don't say who gets a spare peso, among lines or among buildings, or in what order the
-  reinsurers are listed. Those are only tested, by examples and against a separate model. The model
-  is compared on every field of a settlement: peso by peso for small amounts, and by arithmetic on
-  big integers for amounts of any size, with up to 24 contracts.
-- They start at `Losses` and `Program`, and end at `Settlement`. Reading the files, the three output
+- They don't say who gets a spare peso, among lines or among buildings, that a building's cessions
+  show the same spare pesos that it was credited with, or in what order the reinsurers are listed.
+  Those are only tested, by examples and against a separate model. The model is compared on every
+  field of a settlement: peso by peso for small amounts, and by arithmetic on big integers for amounts
+  of any size, with up to 24 contracts.
+- They start at `Losses` and `Program`, and end at `Settlement`. Reading the files, the four output
   formats and the exit codes are only tested, by examples, damaged input and scripts that run the
   built command.
 - They take two names to be the same only if they're spelled the same. That an accent's encoding or
   an invisible character can't make a second name is only tested. A misspelled id isn't caught.
 
-Checked at run time, as the input is built: amounts and percentages are in range, shares add up to
+Checked at run time, as the input is built: amounts, lines and percentages are in range, shares add up to
 at most 100%, layers don't overlap, `used` is within the annual limit, the totals fit in 63 bits,
 names have no control or invisible characters and are in Unicode's NFC, and they aren't repeated
 among buildings or among contracts.
