@@ -1,11 +1,18 @@
 # Notes
 
 ## Open questions
-None.
+A gross quota share can call for more than earlier contracts left, which rules 2 and 5 forbid. The
+rules win, in these ways. Is that how the treaties are worded?
+1. **In its whole scope.** It bears only what's left, and its placement applies to that. On a loss of
+   1000 after an 80% quota share, a 30% gross one bears 200 and not 300. Placed 50%, it pays 100.
+2. **On one building.** It still pays in full, and what that building has no room for is credited to
+   the others in scope, in proportion to what they then have left. On losses of 200 and 800, after a
+   per-risk contract paid 600 of the second, a 30% gross one pays 300: 100 and 200, not 60 and 240.
+   The other reading is that it pays only 260, and the insurer keeps the 40.
 
 ## Rules that must always hold
 1. What the reinsurers pay and what the insurer keeps add up to the original loss, to the peso.
-2. Nobody recovers the same peso twice: a contract sees only what earlier ones left, and no building
+2. Nobody recovers the same peso twice: a contract bears only what earlier ones left, and no building
    recovers more than it lost.
 3. A contract responds only to buildings within its scope.
 4. A contract never pays beyond its remaining limit, and pays all that it owes up to that limit.
@@ -15,6 +22,7 @@ None.
 7. A surplus layer never bears more for a building than the sum ceded to it, and nothing for one
    within its retention.
 8. A surplus layer's rows in the sheet of cessions add up to its recovery, to the peso.
+9. A gross quota share that comes first in the order gives the same settlement as a net one.
 
 ## Other rules
 - A later contract may cover the part of an earlier layer that nobody underwrote. So a loss of 100 in
@@ -33,7 +41,10 @@ None.
   remainders, and on a tie to whichever is listed first. Since the placed share is rounded first, a
   line can end up over a peso below its exact share of the layer, though never two.
 - A recovery is credited to the buildings in scope in proportion to what's left of their losses, or
-  for a per-risk or surplus layer, to their losses within that layer. That's what later contracts see.
+  for a per-risk or surplus layer, to their losses within that layer, or for a gross quota share, to
+  their original losses. That's what later contracts see.
+- A gross quota share's cession is a percentage of the original losses in its scope, but its
+  `subject_loss` is still what earlier contracts left there.
 - The unplaced part of a layer uses up its limits too, and earns no premium.
 - Used cover is always restored while a reinstatement remains. The premium is reported beside the
   loss, and isn't netted against a recovery or added to the retained loss.
@@ -48,15 +59,16 @@ None.
 - A surplus uses the sum insured that earlier contracts left, whatever their event limits. Within its
   scope, a quota share takes off the sum times its cession times its placed share, rounded down once,
   and each surplus layer takes off its ceded sum times its placed share, rounded down. Per-risk and
-  catastrophe contracts take nothing off.
+  catastrophe contracts take nothing off. A gross quota share works its part out from the original sum
+  insured, and leaves 0 if that's more than was left.
 - A settlement is refused if a building in a surplus's scope has an original loss above 0 and no sum
   insured, even if earlier contracts paid all of that loss or the surplus has no layers. The refusal
   names the first such contract, and its first such building.
 - The sheet of cessions has a row wherever a surplus layer's loss on a building is above 0, even if
   nothing is recovered. Its `subject_loss` isn't cut down to the sum insured.
 - An empty `regions`, `occupancies` or `buildings` list allows no building. A `null` there, or
-  for `event_limit`, `annual`, `retention_by_occupancy` or one of its occupancies, is the same as
-  leaving it out.
+  for `basis`, `event_limit`, `annual`, `retention_by_occupancy` or one of its occupancies, is the
+  same as leaving it out.
 - Names are compared exactly, with their case and accents. A reinsurer may have two lines on a layer.
 - A name or an id is refused if it has a line break, a tab, a control character, an invisible
   character or an unusual space. The command first makes each no-break space an ordinary one and
