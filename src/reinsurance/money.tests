@@ -19,3 +19,16 @@ test "the largest amount is divided exactly" {
   largest = Int.max_value()
   expect apportion(largest - 1, [largest - 1, 1]) == [largest - 2, 1]
 }
+
+test "room changes nothing while every part fits" {
+  expect apportion_within(300, [200, 800], room: each([60, 240], [200, 240], [60, 800]))
+    == [60, 240]
+  expect apportion_within(2, [1, 1, 1], room: [1, 1, 0]) == [1, 1, 0]
+  expect apportion_within(0, [], room: []) == []
+}
+
+test "what doesn't fit goes to the others, in proportion to the room that they still have" {
+  expect apportion_within(300, [200, 800], room: [200, 200]) == [100, 200]
+  expect apportion_within(90, [1000, 1000, 1000], room: [0, 40, 80]) == [0, 35, 55]
+  expect apportion_within(1, [1, 1, 1], room: [0, 1, 1]) == [0, 1, 0]
+}
