@@ -15,6 +15,21 @@ test "a caller can check and build a layer from its own numbers" {
   expect (settlement.recovery, settlement.reinstatement_premium) == (100, 30)
 }
 
+test "a caller can write a quota share on the gross loss" {
+  (basis, recovery) = each((library.Basis.gross, 300), (library.Basis.net, 240))
+  placement = [Line { reinsurer: "A", share: 100 }]
+  first = library.QuotaShare { cession: 20, placement }
+  second = library.QuotaShare { cession: 30, basis, placement }
+  contracts = [
+    library.Contract { name: "A", cover: :quota_share(first) },
+    library.Contract { name: "G", cover: :quota_share(second) },
+  ]
+
+  mill = library.Building { id: "mill", region: :maule, occupancy: :industrial, loss: 1000 }
+  settlement = library.settle(library.Losses([mill]), library.Program { contracts })
+  expect settlement.contracts[1].recovery == recovery
+}
+
 test "a caller can build a surplus, read its cessions, and handle a missing sum insured" {
   lines = library.LineCount.of(4) else panic("it's above 0")
   retention = library.Retention.of(100) else panic("it's above 0")

@@ -93,6 +93,50 @@ test "a missing sum insured is named in every format, and nothing is printed" wi
   })
 }
 
+// Runs the example's losses through one contract, whose cover has this basis where its `?` is.
+fn run_with_basis(cover: Str, basis: Str) -> CommandResult {
+  terms = cover.replace("?", "\"basis\": {basis}")
+  write_file("basis.json", `{"contracts": [{"name": "G", "cover": {` + terms + "}}]}")
+  run_command("losses.csv basis.json")
+}
+
+test "a quota share's basis is gross, net or null, and nothing else" with scenarios {
+  with_example(() => {
+    quota = `"quota_share": {"cession": 30, ?, "placement": []}`
+    for basis in [`"gross"`, `"net"`, "null"] { expect run_with_basis(quota, basis).exit_code == 0 }
+
+    for basis in [
+      `"original"`,
+      "true",
+      `"Gross"`,
+      `""`,
+      "1",
+      `["gross"]`,
+      `{"gross": null}`,
+      `{"gross": []}`,
+      `{"gross": {}}`,
+    ] {
+      result = run_with_basis(quota, basis)
+      expect result.exit_code == 1 and result.stdout == ""
+      expect result.stderr.contains("quota_share.basis")
+    }
+  })
+}
+
+test "no other kind of cover has a basis" with scenarios {
+  with_example(() => {
+    cover = each(
+      `"surplus": {"retention": 400, ?, "layers": []}`,
+      `"surplus": {"retention": 400, "layers": [{"lines": 4, ?, "placement": []}]}`,
+      `"catastrophe": [{"attachment": 0, "limit": 10, ?, "placement": []}]`,
+      `"per_risk": [{"attachment": 0, "limit": 10, ?, "placement": []}]`,
+    )
+    result = run_with_basis(cover, each(`"gross"`, `"net"`, "null"))
+    expect result.exit_code == 1 and result.stdout == ""
+    expect result.stderr.ends_with("isn't allowed here\n")
+  })
+}
+
 test "--help prints the usage" with scenarios {
   with_example(() => {
     result = run_command("--help")

@@ -22,12 +22,12 @@ const quota = `{"name": "Q", "cover": {"quota_share": {"cession": 50,`
 const per_risk = `{"name": "R", "cover": {"per_risk": [{"attachment": 300, "limit": 200,`
   + `"placement": [{"reinsurer": "Austral Re", "share": 100}]}]}}`
 
-fn settled(rows: [Str], contracts: [Str]) -> Settlement {
+pub fn settled(rows: [Str], contracts: [Str]) -> Settlement {
   losses = input.read_losses("id,region,occupancy,sum_insured,loss\n" + rows.join("\n"))
   settle(losses, input.read_program(`{"contracts": [` + contracts.join(",") + "]}"))
 }
 
-fn shares(settlement: Settlement) -> Text {
+pub fn shares(settlement: Settlement) -> Text {
   paid = settlement.reinsurers.map((name, account) => "{name} {account.recovery}")
   "{paid.join(", ")}, insurer {settlement.retained}"
 }
@@ -41,7 +41,9 @@ fn cessions(settlement: Settlement) -> List<Text> {
 }
 
 // The contract with one more term, which goes before the term called `next`.
-fn adding(contract: Str, term: Str, next: Str) -> Text { contract.replace(next, "{term}, {next}") }
+pub fn adding(contract: Str, term: Str, next: Str) -> Text {
+  contract.replace(next, "{term}, {next}")
+}
 
 fn excluding(contract: Str, id: Str) -> Text {
   adding(contract, `"scope": {"excluded_buildings": ["?"]}`.replace("?", id), `"cover"`)

@@ -4,7 +4,7 @@ import json { Json }
 import ./excess
 import ./layers { Tower }
 import ./losses { Building, Occupancy }
-import ./money { Pesos }
+import ./money { Pesos, is_in_proportion_within }
 import ./names { Name, repeated_name }
 import ./payouts { Payout, Response, is_spread_by_loss }
 import ./quota_share { QuotaShare }
@@ -66,16 +66,24 @@ pub data Outcome {
   layers: List<Payout>,
 }
 
+// Each building's loss before any contract, which is nothing if it's out of scope.
+spec fn original_losses(scope: Scope, buildings: [Building]) -> [Int] {
+  buildings.map(building => if scope.covers(building) { Int(building.loss) } else { 0 })
+}
+
 // The payouts are what the cover's terms call for, given each building's sum insured and loss.
 pub spec fn Cover.owes(
   self,
+  scope: Scope,
   buildings: [Building],
   sums: [Int],
   losses: [Int],
   payouts: [Payout],
 ) -> Bool {
   match self {
-    :quota_share(terms) => payouts.size == 1 and terms.owes(losses.sum(), payouts[0])
+    :quota_share(terms) if terms.basis == :gross => payouts.size == 1
+      and terms.owes(original_losses(scope, buildings).sum(), losses.sum(), payouts[0])
+    :quota_share(terms) => payouts.size == 1 and terms.owes(losses.sum(), losses.sum(), payouts[0])
     :surplus(terms) => payouts.size == terms.layers.size
       and every k, payout in payouts { terms.owes(k, buildings, sums, losses, payout) }
     :per_risk(tower) => payouts.size == tower.size and every k, layer in tower {
@@ -105,33 +113,50 @@ pub spec fn Cover.allows(self, payouts: [Payout]) -> Bool {
 pub spec fn Cover.spreads(
   self,
   credits: [Int],
+  scope: Scope,
   buildings: [Building],
   sums: [Int],
   losses: [Int],
   payouts: [Payout],
 ) -> Bool {
   match self {
+    :quota_share(terms) if terms.basis == :gross => {
+      recovery = payouts.sum(payout => payout.recovery)
+      is_in_proportion_within(credits, recovery, original_losses(scope, buildings), losses)
+    }
     :quota_share(_) | :catastrophe(_) => is_spread_by_loss(credits, losses, payouts)
     :surplus(terms) => terms.spreads(credits, buildings, sums, losses, payouts)
     :per_risk(tower) => excess.is_spread_by_layer(credits, losses, tower, payouts)
   }
 }
 
-fn Cover.respond(self, buildings: [Building], sums: [Int], losses: [Int]) -> Response {
+fn Cover.respond(
+  self,
+  scope: Scope,
+  buildings: [Building],
+  sums: [Int],
+  losses: [Int],
+) -> Response {
   proved require buildings.size == sums.size == losses.size and every sum in sums { sum >= 0 }
   proved require every loss in losses { loss >= 0 }
   proved require losses.sum() <= Int.max_value()
+  proved require buildings.sum(building => building.loss) <= Int.max_value()
   proved require @full_price() <= Int.max_value()
   claim never panics
   claim result.layers.sum(payout => payout.reinstatement_premium) <= @full_price()
   claim result.fits(losses)
-    and @owes(buildings, sums, losses, result.layers)
+    and @owes(scope, buildings, sums, losses, result.layers)
     and @allows(result.layers)
-  claim @spreads(result.by_building, buildings, sums, losses, result.layers)
+  claim @spreads(result.by_building, scope, buildings, sums, losses, result.layers)
   claim every payout in result.layers { payout.charges_only_for_use() }
 
   match self {
-    :quota_share(terms) => terms.respond(losses)
+    :quota_share(terms) if terms.basis == :gross => {
+      original =
+        buildings.map(building => if scope.covers(building) { Int(building.loss) } else { 0 })
+      terms.respond(original, losses)
+    }
+    :quota_share(terms) => terms.respond(losses, losses)
     :surplus(terms) => terms.respond(buildings, sums, losses)
     :per_risk(tower) => excess.per_risk(tower, losses)
     :catastrophe(tower) => excess.catastrophe(tower, losses)
@@ -161,8 +186,8 @@ pub spec fn Contract.settles(
     and outcome.subject_loss == losses.sum()
     and outcome.recovery == before.sum() - after.sum()
     and (every i in 0..buildings.size { 0 <= credits[i] <= losses[i] })
-    and @cover.owes(buildings, sums, losses, outcome.layers)
-    and @cover.spreads(credits, buildings, sums, losses, outcome.layers)
+    and @cover.owes(@scope, buildings, sums, losses, outcome.layers)
+    and @cover.spreads(credits, @scope, buildings, sums, losses, outcome.layers)
 }
 
 internal fn Contract.subject_losses(self, buildings: [Building], left: [Int]) -> List<Int> {
@@ -184,6 +209,7 @@ internal fn Contract.apply(
 ) -> Outcome {
   proved require sums.size == buildings.size and every sum in sums { sum >= 0 }
   proved require left.size == buildings.size and every loss in left { loss >= 0 }
+  proved require buildings.sum(building => building.loss) <= Int.max_value()
   proved require left.sum() <= Int.max_value() and @cover.full_price() <= Int.max_value()
   claim never panics
   claim result.layers.sum(payout => payout.reinstatement_premium) <= @cover.full_price()
@@ -198,7 +224,7 @@ internal fn Contract.apply(
   }
 
   claim result.recovery + result.layers.sum(layer => layer.unplaced) <= result.subject_loss
-  claim @cover.owes(buildings, sums, @subject_losses(buildings, old left), result.layers)
+  claim @cover.owes(@scope, buildings, sums, @subject_losses(buildings, old left), result.layers)
   claim @cover.allows(result.layers)
   claim @settles(buildings, sums, old left, result, left)
   claim every payout in result.layers { payout.charges_only_for_use() }
@@ -206,7 +232,7 @@ internal fn Contract.apply(
   losses = @subject_losses(buildings, left)
   prove every i in 0..losses.size { 0 <= losses[i] <= left[i] }
   prove losses.sum() <= left.sum()
-  Response { layers, by_building } = @cover.respond(buildings, sums, losses)
+  Response { layers, by_building } = @cover.respond(@scope, buildings, sums, losses)
   for i, recovery in by_building { left[i] -= recovery }
   prove losses == @sees(buildings, old left)
   prove by_building == range_list(0, buildings.size).map(i => (old left)[i] - left[i])

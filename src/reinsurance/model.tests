@@ -13,6 +13,7 @@ import ./money { Pesos }
 import ./names { Name }
 import ./payouts { Cession, Payment, Payout }
 import ./placement { Line }
+import ./quota_share { QuotaShare }
 import ./samples { house }
 import ./scope { Scope }
 import ./surplus { Surplus }
@@ -212,6 +213,44 @@ fn Books.credit(edit self, amount: Int, weights: [Int]) {
   for i, part in deal(amount, weights, @pace) { @left[i] -= part }
 }
 
+fn Books.apply_quota_share(
+  edit self,
+  terms: QuotaShare,
+  scope: Scope,
+  buildings: [Building],
+  seen: [Int],
+) {
+  is_gross = terms.basis is some(:gross)
+  var weights = copy seen
+  for i, building in buildings {
+    if is_gross and is_in_scope(scope, building) { weights[i] = building.loss }
+  }
+
+  var loss = ratio([weights.sum(), terms.cession.units], [hundred_percent])
+  if terms.event_limit is some(limit) and limit < loss { loss = limit }
+  if is_gross and seen.sum() < loss { loss = seen.sum() }
+  paid = @charge(Borne { loss }, terms.placement)
+  @credit(paid, weights)
+  if is_gross { @move_overdrafts(scope, buildings) }
+
+  for i, building in buildings {
+    if not is_in_scope(scope, building) { continue }
+    factors = [@sums[i] else continue, terms.cession.units, placed(terms.placement)]
+    @take_off(i, ratio(factors, [hundred_percent, hundred_percent]))
+  }
+}
+
+// Takes back what any building was credited beyond its loss, and credits it to the rest in scope.
+fn Books.move_overdrafts(edit self, scope: Scope, buildings: [Building]) {
+  var overdrawn = 0, balances = List.filled(buildings.size, 0)
+  for i, building in buildings {
+    if @left[i] < 0 { overdrawn -= replace(edit @left[i], 0) }
+    if is_in_scope(scope, building) { balances[i] = @left[i] }
+  }
+
+  @credit(overdrawn, balances)
+}
+
 fn Books.apply_surplus(
   edit self,
   terms: Surplus,
@@ -272,17 +311,7 @@ fn Books.apply(edit self, contract: Contract, buildings: [Building]) {
   })
 
   match contract.cover {
-    :quota_share(terms) => {
-      ceded = ratio([seen.sum(), terms.cession.units], [hundred_percent])
-      loss = if terms.event_limit is some(limit) and limit < ceded { limit } else { ceded }
-      paid = @charge(Borne { loss }, terms.placement)
-      @credit(paid, seen)
-      for i, building in buildings {
-        if not is_in_scope(contract.scope, building) { continue }
-        factors = [@sums[i] else continue, terms.cession.units, placed(terms.placement)]
-        @take_off(i, ratio(factors, [hundred_percent, hundred_percent]))
-      }
-    }
+    :quota_share(terms) => @apply_quota_share(terms, contract.scope, buildings, seen)
     :surplus(terms) => @apply_surplus(terms, contract.scope, buildings, seen)
     :per_risk(tower) => for layer in tower {
       within = seen.map(loss => pesos_within(layer, loss, @pace))

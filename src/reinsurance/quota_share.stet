@@ -1,11 +1,17 @@
 // A quota share, which takes a percentage of every loss.
 
-import ./money { Pesos, Share, apportion, portion, whole }
-import ./payouts { Payout, Response, is_spread_by_loss }
+import ./money { Pesos, Share, apportion_within, is_in_proportion_within, portion, whole }
+import ./payouts { Payout, Response }
 import ./placement { Placement, placed_units }
+
+// What the cession is a percentage of.
+pub type Basis =
+  | net    // What earlier contracts left.
+  | gross  // The original amount.
 
 pub data QuotaShare {
   cession: Share,
+  basis: Basis? = none,        // None is the same as net.
   event_limit: Pesos? = none,  // The most that's ceded for one earthquake.
   placement: Placement,
 }
@@ -19,23 +25,27 @@ pub spec fn QuotaShare.allows(self, payout: Payout) -> Bool {
     and payout.cessions.is_empty()
 }
 
-// The payout is the cession of `total`, rounded down, or the event limit if that's less.
-pub spec fn QuotaShare.owes(self, total: Int, payout: Payout) -> Bool {
-  ceded = total * @cession.units / whole
+// The payout is the cession of `base`, rounded down, or the event limit or all that's `left`, if
+// either is less.
+pub spec fn QuotaShare.owes(self, base: Int, left: Int, payout: Payout) -> Bool {
+  ceded = min(base * @cession.units / whole, left)
   payout.loss == min(ceded, @event_limit else ceded) and @allows(payout)
 }
 
-internal fn QuotaShare.respond(self, losses: [Int]) -> Response {
-  proved require every loss in losses { loss >= 0 }
-  proved require losses.sum() <= Int.max_value()
+// `base` is each building's loss on this contract's basis, and `losses` is what earlier contracts
+// left of it. A gross cession can be more than that, but no peso may be recovered twice.
+internal fn QuotaShare.respond(self, base: [Int], losses: [Int]) -> Response {
+  proved require base.size == losses.size
+  proved require every i in 0..losses.size { base[i] >= 0 and losses[i] >= 0 }
+  proved require base.sum() <= Int.max_value() and losses.sum() <= Int.max_value()
   claim never panics
   claim result.fits(losses)
-  claim result.layers.size == 1 and @owes(losses.sum(), result.layers[0])
-  claim is_spread_by_loss(result.by_building, losses, result.layers)
+  claim result.layers.size == 1 and @owes(base.sum(), losses.sum(), result.layers[0])
+  claim is_in_proportion_within(result.by_building, result.layers[0].recovery, base, losses)
 
-  ceded = portion(losses.sum(), @cession.units, whole)
+  ceded = min(portion(base.sum(), @cession.units, whole), losses.sum())
   payout = Payout(min(ceded, @event_limit else ceded), @placement)
-  by_building = apportion(payout.recovery, losses)
+  by_building = apportion_within(payout.recovery, base, room: losses)
   Response { layers: [payout], by_building }
 }
 

@@ -1,19 +1,21 @@
 import ./samples { placed_with }
 
 test "a quota share takes its percentage of each building" {
-  response = QuotaShare { cession: 40, placement: placed_with("A") }.respond([100, 0, 250])
+  losses = [100, 0, 250]
+  response = QuotaShare { cession: 40, placement: placed_with("A") }.respond(losses, losses)
   expect response.layers[0].recovery == 140
   expect response.by_building == [40, 0, 100]
 }
 
 test "the total is rounded once, and not building by building" {
-  response = QuotaShare { cession: 50, placement: placed_with("A") }.respond([1, 1, 1, 1, 1])
+  losses = [1, 1, 1, 1, 1]
+  response = QuotaShare { cession: 50, placement: placed_with("A") }.respond(losses, losses)
   expect response.by_building == [1, 1, 0, 0, 0]
 }
 
 test "the event limit is for the whole cession, before the unplaced part is taken out" {
   terms = QuotaShare { cession: 50, event_limit: 200, placement: placed_with("A", 80) }
-  response = terms.respond([750, 250])
+  response = terms.respond([750, 250], [750, 250])
   payout = response.layers[0]
   expect (payout.loss, payout.recovery, payout.unplaced) == (200, 160, 40)
   expect response.by_building == [120, 40]

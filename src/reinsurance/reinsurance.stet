@@ -32,6 +32,7 @@ pub type Contract = contracts.Contract
 pub type Scope = scope.Scope
 pub type Cover = contracts.Cover
 pub type QuotaShare = quota_share.QuotaShare
+pub type Basis = quota_share.Basis
 pub type Surplus = surplus.Surplus
 pub type SurplusLayer = surplus.SurplusLayer
 pub type Retention = surplus.Retention

@@ -1,0 +1,91 @@
+// Whole settlements through a gross quota share, from the text of the two files.
+
+import ./treaties { adding, settled, shares }
+
+const house = "house,maule,residential,1000,200"
+const mill = "mill,biobio,industrial,2000,800"
+
+const net = `{"name": "A", "cover": {"quota_share": {"cession": 20,`
+  + `"placement": [{"reinsurer": "Andes Re", "share": 100}]}}}`
+
+const gross = `{"name": "G", "cover": {"quota_share": {"cession": 30, "basis": "gross",`
+  + `"placement": [{"reinsurer": "Pacific Re", "share": 100}]}}}`
+
+const per_risk = `{"name": "R", "cover": {"per_risk": [{"attachment": 500, "limit": 300,`
+  + `"placement": [{"reinsurer": "Austral Re", "share": 100}]}]}}`
+
+fn only_in(contract: Str, region: Str) -> Text {
+  adding(contract, `"scope": {"regions": ["?"]}`.replace("?", region), `"cover"`)
+}
+
+test "a gross quota share takes its percentage of the original loss" {
+  settlement = settled([house, mill], [net, gross])
+  expect shares(settlement) == "Andes Re 200, Pacific Re 300, insurer 500"
+  expect settlement.retained_by_building == [100, 400]
+  expect settlement.contracts[1].subject_loss == 800
+}
+
+test "a basis that's net, null or left out takes its percentage of what's left" {
+  terms = gross.replace(`"basis": "gross",`, each(`"basis": "net",`, `"basis": null,`, ""))
+  expect shares(settled([house, mill], [net, terms])) == "Andes Re 200, Pacific Re 240, insurer 560"
+}
+
+test "a later contract sees what a gross quota share leaves" {
+  expect shares(settled([house, mill], [gross, net])) == "Pacific Re 300, Andes Re 140, insurer 560"
+}
+
+test "a gross recovery is credited in proportion to the original losses" {
+  settlement = settled([house, mill], [per_risk, gross])
+  expect shares(settlement) == "Austral Re 300, Pacific Re 300, insurer 400"
+  expect settlement.retained_by_building == [140, 260]
+}
+
+test "only the original losses in its scope count" {
+  settlement = settled([house, mill], [net, only_in(gross, "maule")])
+  expect shares(settlement) == "Andes Re 200, Pacific Re 60, insurer 740"
+  expect settlement.retained_by_building == [100, 640]
+  expect settlement.contracts[1].subject_loss == 160
+}
+
+test "a gross cession is cut to the event limit, and then placed" {
+  terms = adding(gross.replace("100", "80"), `"event_limit": 250`, `"cession"`)
+  settlement = settled([house, mill], [net, terms])
+  expect shares(settlement) == "Andes Re 200, Pacific Re 200, insurer 600"
+  expect settlement.contracts[1].layers[0].unplaced == 50
+  expect settlement.retained_by_building == [120, 480]
+}
+
+test "a gross cession is rounded down" {
+  settlement = settled([house.replace("200", "199"), mill], [net, gross])
+  expect shares(settlement) == "Andes Re 199, Pacific Re 299, insurer 501"
+  expect settlement.retained_by_building == [99, 402]
+}
+
+test "a gross quota share bears no more than earlier contracts left in its scope" {
+  most = net.replace("20", "80")
+  expect shares(settled([house, mill], [most, gross])) == "Andes Re 800, Pacific Re 200, insurer 0"
+  expect settled([house, mill], [most, only_in(gross, "maule")]).retained_by_building == [0, 160]
+  expect shares(settled([house, mill], [net.replace("20", "100"), gross]))
+    == "Andes Re 1000, Pacific Re 0, insurer 0"
+}
+
+test "the unplaced part stays with the insurer, even if too little is left for the whole cession" {
+  settlement = settled([house, mill], [net.replace("20", "80"), gross.replace("100", "50")])
+  expect shares(settlement) == "Andes Re 800, Pacific Re 100, insurer 100"
+  expect settlement.contracts[1].layers[0].unplaced == 100
+}
+
+test "what one building has no room for is credited to the others in scope" {
+  deep = per_risk.replace("500", "200").replace("300", "600")
+  rows = [house, mill, "shed,nuble,other,100,100"]
+  terms = adding(gross, `"scope": {"excluded_buildings": ["shed"]}`, `"cover"`)
+  settlement = settled(rows, [deep, terms])
+  expect shares(settlement) == "Austral Re 600, Pacific Re 300, insurer 200"
+  expect settlement.retained_by_building == [100, 0, 100]
+}
+
+test "two gross halves pay the whole loss, though both would round toward the same building" {
+  half = gross.replace("30", "50")
+  rows = ["a,maule,other,1,1", "b,maule,other,1,1"]
+  expect settled(rows, [half, half.replace(`"G"`, `"H"`)]).retained_by_building == [0, 0]
+}
