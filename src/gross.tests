@@ -1,6 +1,6 @@
 // Whole settlements through a gross quota share, from the text of the two files.
 
-import ./treaties { adding, settled, shares }
+import ./treaties { adding, cessions, settled, shares }
 
 const house = "house,maule,residential,1000,200"
 const mill = "mill,biobio,industrial,2000,800"
@@ -13,6 +13,9 @@ const gross = `{"name": "G", "cover": {"quota_share": {"cession": 30, "basis": "
 
 const per_risk = `{"name": "R", "cover": {"per_risk": [{"attachment": 500, "limit": 300,`
   + `"placement": [{"reinsurer": "Austral Re", "share": 100}]}]}}`
+
+const surplus = `{"name": "S", "cover": {"surplus": {"retention": 400, "layers": [`
+  + `{"lines": 4, "placement": [{"reinsurer": "Austral Re", "share": 100}]}]}}}`
 
 fn only_in(contract: Str, region: Str) -> Text {
   adding(contract, `"scope": {"regions": ["?"]}`.replace("?", region), `"cover"`)
@@ -53,6 +56,25 @@ test "a gross cession is cut to the event limit, and then placed" {
   expect shares(settlement) == "Andes Re 200, Pacific Re 200, insurer 600"
   expect settlement.contracts[1].layers[0].unplaced == 50
   expect settlement.retained_by_building == [120, 480]
+}
+
+test "a later surplus sees the sum insured less the gross part of the original" {
+  settlement = settled([house, mill], [net, gross, surplus])
+  expect shares(settlement) == "Andes Re 200, Pacific Re 300, Austral Re 260, insurer 240"
+  expect cessions(settlement) == ["S,1,house,500,100,100,20,20", "S,1,mill,1000,600,400,240,240"]
+}
+
+test "a gross part that's more than the sum insured that's left leaves a surplus nothing" {
+  most = adding(net.replace("20", "80"), `"event_limit": 0`, `"cession"`)
+  settlement = settled([house, mill], [most, gross, surplus.replace("400", "1")])
+  expect shares(settlement) == "Andes Re 0, Pacific Re 300, Austral Re 0, insurer 700"
+  expect cessions(settlement) == []
+}
+
+test "a gross quota share needs no sum insured" {
+  expect shares(
+    settled([house.replace("1000", ""), mill], [net, gross, only_in(surplus, "biobio")])
+  ) == "Andes Re 200, Pacific Re 300, Austral Re 240, insurer 260"
 }
 
 test "a gross cession is rounded down" {

@@ -33,7 +33,7 @@ pub fn shares(settlement: Settlement) -> Text {
 }
 
 // The rows of the sheet of cessions, below its header.
-fn cessions(settlement: Settlement) -> List<Text> {
+pub fn cessions(settlement: Settlement) -> List<Text> {
   lines = report.write(:cessions, Losses([]), settlement).split('\n').map(line => Text(line))
   expect lines[0] == "contract,layer,id,sum_insured,ceded,subject_loss,layer_loss,recovery"
   expect lines.last() == ""

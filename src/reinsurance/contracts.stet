@@ -3,7 +3,7 @@
 import json { Json }
 import ./excess
 import ./layers { Tower }
-import ./losses { Building, Occupancy }
+import ./losses { Building }
 import ./money { Pesos, is_in_proportion_within }
 import ./names { Name, repeated_name }
 import ./payouts { Payout, Response, is_spread_by_loss }
@@ -249,26 +249,26 @@ internal fn Contract.take_off(self, buildings: [Building], edit sums: List<Int>)
   }
 
   for i, building in buildings {
-    if @scope.covers(building) { sums[i] = @cover.sum_left(building.occupancy, sums[i]) }
+    if @scope.covers(building) { sums[i] = @cover.sum_left(building, sums[i]) }
   }
 }
 
-fn Cover.sum_left(self, occupancy: Occupancy, sum_insured: Pesos) -> Pesos {
+fn Cover.sum_left(self, building: Building, sum_insured: Pesos) -> Pesos {
   claim never panics
-  claim result == sum_insured - @placed_sum(occupancy, sum_insured)
+  claim result == sum_insured - @placed_sum(building, sum_insured)
 
   match self {
-    :quota_share(terms) => terms.sum_left(sum_insured)
-    :surplus(terms) => terms.sum_left(occupancy, sum_insured)
+    :quota_share(terms) => terms.sum_left(building.sum_insured else 0, sum_insured)
+    :surplus(terms) => terms.sum_left(building.occupancy, sum_insured)
     :per_risk(_) | :catastrophe(_) => sum_insured
   }
 }
 
 // How much of a sum insured the cover was ceded and has placed. No event limit changes that.
-spec fn Cover.placed_sum(self, occupancy: Occupancy, sum_insured: Int) -> Int {
+spec fn Cover.placed_sum(self, building: Building, sum_insured: Int) -> Int {
   match self {
-    :quota_share(terms) => terms.placed_sum(sum_insured)
-    :surplus(terms) => terms.placed_sum(occupancy, sum_insured)
+    :quota_share(terms) => terms.placed_sum(building.sum_insured else 0, sum_insured)
+    :surplus(terms) => terms.placed_sum(building.occupancy, sum_insured)
     :per_risk(_) | :catastrophe(_) => 0
   }
 }
@@ -276,7 +276,7 @@ spec fn Cover.placed_sum(self, occupancy: Occupancy, sum_insured: Int) -> Int {
 // What this contract leaves of a building's sum insured.
 spec fn Contract.leaves(self, building: Building, sum_insured: Int) -> Int {
   if not @scope.covers(building) { return sum_insured }
-  sum_insured - @cover.placed_sum(building.occupancy, sum_insured)
+  sum_insured - @cover.placed_sum(building, sum_insured)
 }
 
 // What these contracts leave of it, one after another.

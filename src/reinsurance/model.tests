@@ -235,8 +235,14 @@ fn Books.apply_quota_share(
 
   for i, building in buildings {
     if not is_in_scope(scope, building) { continue }
-    factors = [@sums[i] else continue, terms.cession.units, placed(terms.placement)]
-    @take_off(i, ratio(factors, [hundred_percent, hundred_percent]))
+    original = building.sum_insured else continue
+    sum = @sums[i] else continue
+    factors = [
+      if is_gross { Int(original) } else { sum },
+      terms.cession.units,
+      placed(terms.placement),
+    ]
+    @take_off(i, min(ratio(factors, [hundred_percent, hundred_percent]), sum))
   }
 }
 

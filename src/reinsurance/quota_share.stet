@@ -49,16 +49,20 @@ internal fn QuotaShare.respond(self, base: [Int], losses: [Int]) -> Response {
   Response { layers: [payout], by_building }
 }
 
-// How much of a sum insured its reinsurers take on, which is rounded down once.
-pub spec fn QuotaShare.placed_sum(self, sum_insured: Int) -> Int {
-  sum_insured * @cession.units * placed_units(@placement) / (whole * whole)
+// How much of a sum insured its reinsurers take on, which is rounded down once. Earlier contracts
+// left `sum_insured` of the `original`, and it can't take more than that.
+pub spec fn QuotaShare.placed_sum(self, original: Int, sum_insured: Int) -> Int {
+  units = @cession.units * placed_units(@placement)
+  if @basis == :gross { return min(original * units / (whole * whole), sum_insured) }
+  sum_insured * units / (whole * whole)
 }
 
 // What it leaves of a building's sum insured, for a later surplus.
-internal fn QuotaShare.sum_left(self, sum_insured: Pesos) -> Pesos {
+internal fn QuotaShare.sum_left(self, original: Pesos, sum_insured: Pesos) -> Pesos {
   claim never panics
-  claim result == sum_insured - @placed_sum(sum_insured)
+  claim result == sum_insured - @placed_sum(original, sum_insured)
 
+  base = if @basis == :gross { original } else { sum_insured }
   placed = @placement.sum(line => line.share.units)
-  sum_insured - portion(sum_insured, @cession.units * placed, whole * whole)
+  sum_insured - min(portion(base, @cession.units * placed, whole * whole), sum_insured)
 }

@@ -23,6 +23,15 @@ test "the event limit is for the whole cession, before the unplaced part is take
 
 test "the placed cession comes off a sum insured, rounded once, whatever the event limit" {
   terms = QuotaShare { cession: 50, event_limit: each(none, 0), placement: placed_with("A", 80) }
-  expect [1000, 5, 3, 2, 0].map(sum => terms.sum_left(sum)) == [600, 3, 2, 2, 0]
-  expect QuotaShare { cession: 100, placement: placed_with("A") }.sum_left(Int.max_value()) == 0
+  expect [1000, 5, 3, 2, 0].map(sum => terms.sum_left(sum, sum)) == [600, 3, 2, 2, 0]
+  largest = Int.max_value()
+  expect QuotaShare { cession: 100, placement: placed_with("A") }.sum_left(largest, largest) == 0
+}
+
+test "only a gross cession is worked out from the original sum insured" {
+  net = QuotaShare { cession: 50, event_limit: each(none, 0), placement: placed_with("A", 80) }
+  gross = QuotaShare { ..net, basis: :gross }
+  expect net.sum_left(original: 1000, sum_insured: 500) == 300
+  expect gross.sum_left(original: 1000, sum_insured: 500) == 100
+  expect gross.sum_left(original: 3, sum_insured: 2) == 1
 }
