@@ -8,12 +8,14 @@ import ./losses { Building, Losses, Occupancy, Region }
 import ./money { Percent, Pesos, Share, whole }
 import ./names { Name }
 import ./placement { Line }
-import ./quota_share { QuotaShare }
+import ./quota_share { Basis, QuotaShare }
+import ./samples { layer, placed_with }
 import ./scope { Scope }
 import ./surplus { Retention, RetentionByOccupancy, Surplus, SurplusLayer }
 
 const reinsurers: [Str] = ["A", "B", "C"]
 const shares: [Share] = [10, 25, 33.333333, 50, 100]
+const bases: [Basis?] = [none, :net, :gross, :gross]
 const rates: [Rate] = [0, 37.5, 100, 150]
 
 data Scale {
@@ -50,6 +52,22 @@ pub fn large(edit rng: Rng) -> (Losses, Program) {
     occupancies: Occupancy.all,
     has_odd_shares: true,
   })
+}
+
+// A small draw that begins with a per-risk layer and then a gross quota share, for which the layer
+// often leaves too little. The other draws seldom do.
+pub fn short(edit rng: Rng) -> (Losses, Program) {
+  (losses, later) = small(edit rng)
+  risk = Contract { name: "risk", cover: :per_risk([layer(100, attachment: rng.below(60))]) }
+  terms = QuotaShare {
+    cession: shares[rng.below(shares.size)],
+    basis: :gross,
+    placement: placed_with("B", if rng.below(2) == 0 { 100 } else { 80 }),
+  }
+
+  scope = later.contracts.last()?.scope else Scope {}
+  gross = Contract { name: "gross", scope, cover: :quota_share(terms) }
+  (losses, Program { contracts: [risk, gross] + later.contracts })
 }
 
 fn draw(edit rng: Rng, scale: Scale) -> (Losses, Program) {
@@ -165,6 +183,7 @@ fn draw_cover(edit rng: Rng, scale: Scale) -> Cover {
     2 => :surplus(draw_surplus(edit rng, scale))
     else => :quota_share(QuotaShare {
       cession: draw_share(edit rng, scale),
+      basis: bases[rng.below(bases.size)],
       event_limit: draw_event_limit(edit rng, scale),
       placement: draw_lines(edit rng, scale),
     })

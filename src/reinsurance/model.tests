@@ -380,6 +380,12 @@ test "a small settlement matches the model, peso by peso" (seed: u64) {
   expect_as_modeled(losses, program, :by_stride)
 }
 
+test "a gross quota share that runs short matches the model" (seed: u64) {
+  var rng = random.new(seed)
+  (losses, program) = draws.short(edit rng)
+  expect_as_modeled(losses, program, :by_peso)
+}
+
 test "a long program with amounts of any size matches the model" (seed: u64) {
   var rng = random.new(seed)
   (losses, program) = draws.large(edit rng)
@@ -430,4 +436,25 @@ test "the small draws reach refusals, and surpluses that pay after another propo
   }
 
   expect 10 < refused < 50 and paid_later > 10
+}
+
+test "the short draws reach gross quota shares that run short, in all or on one building" {
+  var rng = random.new(1), short_in_all = 0, short_on_one = 0
+  for _ in 0..500 {
+    (losses, program) = draws.short(edit rng)
+    left = settle(losses, Program { contracts: program.contracts[..1] }).retained_by_building
+    outcome = settle(losses, Program { contracts: program.contracts[..2] }).contracts[1]
+    original = losses.buildings.map(building => {
+      if is_in_scope(program.contracts[1].scope, building) { Int(building.loss) } else { 0 }
+    })
+
+    parts = deal(outcome.recovery, original, :by_stride)
+    if outcome.layers[0].loss == outcome.subject_loss {
+      if 0 < outcome.subject_loss < original.sum() { short_in_all += 1 }
+    } else if any i in 0..left.size { parts[i] > left[i] } {
+      short_on_one += 1
+    }
+  }
+
+  expect short_in_all > 10 and short_on_one > 10
 }

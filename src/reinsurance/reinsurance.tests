@@ -1,3 +1,5 @@
+import random
+import ./draws
 import ./samples { house, layer, placed_with }
 
 fn quota(name: Name, cession: Share, scope: Scope = Scope {}) -> Contract {
@@ -105,4 +107,21 @@ test "any program settles any losses" (amounts: List<Pesos>, sum_insured: Pesos,
   losses = Losses(buildings) catch :total_too_large { return }
   settlement = settle(losses, program)
   expect settlement.recovery + settlement.retained == amounts.sum()
+}
+
+test "a quota share that comes first settles alike on either basis" (seed: u64, terms: QuotaShare) {
+  var rng = random.new(seed)
+  (losses, later) = if each(true, false) { draws.small(edit rng) } else { draws.large(edit rng) }
+  scope = later.contracts.last()?.scope else Scope {}
+  [net, gross] = Basis.all.map(basis => {
+    first = Contract { name: "first", scope, cover: :quota_share(QuotaShare { ..terms, basis }) }
+    Program { contracts: [first] + later.contracts }
+  }) else panic("there are two")
+
+  expected = settle(losses, net) catch refusal {
+    expect settle(losses, gross) fails MissingSumInsured(actual) and actual == refusal
+    return
+  }
+
+  expect settle(losses, gross) == expected
 }
