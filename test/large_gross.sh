@@ -1,0 +1,32 @@
+#!/bin/sh
+# Settles a million buildings through a gross quota share, after a per-risk contract has left a
+# third of them too little for their part. It has to pay in full, and overdraw no building.
+set -eu
+
+awk 'BEGIN {
+  print "id,region,occupancy,loss,sum_insured"
+  for (i = 0; i < 1000000; i++) printf "b%d,maule,other,%d,900000000\n", i, 1 + i * 7919 % 500000000
+}' > losses.csv
+
+cat > contracts.json <<'END'
+{"contracts": [
+  {"name": "R", "cover": {"per_risk": [{"attachment": 100000000, "limit": 400000000,
+    "placement": [{"reinsurer": "Austral Re", "share": 100}]}]}},
+  {"name": "G", "cover": {"quota_share":
+    {"cession": 30, "basis": "gross", "placement": [{"reinsurer": "Pacific Re", "share": 100}]}}},
+  {"name": "S", "cover": {"surplus": {"retention": 100000000,
+    "layers": [{"lines": 2, "placement": [{"reinsurer": "Andes Re", "share": 100}]}]}}}
+]}
+END
+
+"$PROGRAM" losses.csv contracts.json > statement
+"$PROGRAM" losses.csv contracts.json --format buildings > sheet.csv
+
+# The totals are below 2^53, so awk adds them exactly.
+column_total() { awk -F, -v n="$2" 'NR > 1 { sum += $n } END { printf "%.0f", sum }' "$1"; }
+stated() { tr -d , < statement | sed -n "s/^$1  *\([0-9]*\).*/\1/p"; }
+
+[ "$(stated 'Pacific Re')" -eq $(($(column_total losses.csv 4) * 30 / 100)) ]
+[ "$(column_total sheet.csv 4)" = "$(stated 'Retained by the insurer')" ]
+[ "$(grep -c - sheet.csv)" -eq 0 ]
+[ "$(grep -c ',0$' sheet.csv)" -gt 300000 ]
