@@ -154,6 +154,9 @@ fn Cover.respond(
     :quota_share(terms) if terms.basis == :gross => {
       original =
         buildings.map(building => if scope.covers(building) { Int(building.loss) } else { 0 })
+      prove original == original_losses(scope, buildings)
+      prove every i in 0..buildings.size { 0 <= original[i] <= buildings[i].loss }
+      prove original.sum() <= buildings.sum(building => building.loss)
       terms.respond(original, losses)
     }
     :quota_share(terms) => terms.respond(losses, losses)
@@ -350,4 +353,28 @@ pub spec fn Trail.follows(
       sums = sums_after(contracts[..k], buildings)
       contract.settles(buildings, sums, @left[k], outcomes[k], @left[k + 1])
     }
+}
+
+// A first contract is handed the original losses and sums insured. So if it's a quota share, its
+// basis changes neither what it pays nor what it leaves for later contracts.
+pub proof fn first_basis_makes_no_difference(
+  terms: QuotaShare,
+  scope: Scope,
+  buildings: [Building],
+  sums: [Int],
+  losses: [Int],
+) {
+  spec gross = Cover.quota_share(QuotaShare { ..terms, basis: :gross })
+  spec net = Cover.quota_share(QuotaShare { ..terms, basis: :net })
+
+  require sums == sums_after([], buildings), losses == original_losses(scope, buildings)
+  require buildings.sum(building => building.loss) <= Int.max_value()
+
+  claim gross.respond(scope, buildings, sums, losses) == net.respond(scope, buildings, sums, losses)
+  claim every i, building in buildings {
+    gross.sum_left(building, sums[i]) == net.sum_left(building, sums[i])
+  }
+
+  prove every i in 0..buildings.size { 0 <= losses[i] <= buildings[i].loss }
+  prove losses.sum() <= buildings.sum(building => building.loss)
 }

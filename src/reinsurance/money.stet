@@ -82,6 +82,7 @@ internal fn apportion_within(amount: Pesos, weights: [Int], room: [Int]) -> List
   proved require weights.size == room.size
   proved require every i in 0..room.size { weights[i] >= 0 and room[i] >= 0 }
   proved require amount <= weights.sum() and amount <= room.sum()
+  claim never panics
   claim result.size == room.size and result.sum() == amount
   claim every i in 0..room.size { 0 <= result[i] <= room[i] }
   claim is_in_proportion_within(result, amount, weights, room)
@@ -90,6 +91,8 @@ internal fn apportion_within(amount: Pesos, weights: [Int], room: [Int]) -> List
   if every i in 0..room.size { parts[i] <= room[i] } { return parts }
 
   fitted = List.filled_by(room.size, i => min(parts[i], room[i]))
+  prove every i in 0..room.size { 0 <= fitted[i] <= parts[i] }
+  prove fitted.sum() <= parts.sum()
   spare_room = List.filled_by(room.size, i => room[i] - fitted[i])
   moved = apportion(amount - fitted.sum(), spare_room)
   List.filled_by(room.size, i => fitted[i] + moved[i])
