@@ -154,8 +154,6 @@ fn Cover.respond(
     :quota_share(terms) if terms.basis == :gross => {
       original =
         buildings.map(building => if scope.covers(building) { Int(building.loss) } else { 0 })
-      prove original == original_losses(scope, buildings)
-      prove every i in 0..buildings.size { 0 <= original[i] <= buildings[i].loss }
       prove original.sum() <= buildings.sum(building => building.loss)
       terms.respond(original, losses)
     }

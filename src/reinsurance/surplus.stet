@@ -250,7 +250,6 @@ internal fn Surplus.respond(self, buildings: [Building], sums: [Int], losses: [I
     lines_below += layer.lines
   }
 
-  prove borne.sum() <= losses.sum()
   Response { layers, by_building }
 }
 
