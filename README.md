@@ -43,7 +43,7 @@ building has to pass every list that's given.
 
 | Cover | It takes | Its terms |
 |-|-|-|
-| `quota_share` | A percentage of the loss | `cession`, `placement`, and an optional `event_limit` |
+| `quota_share` | A percentage of the loss | `cession`, `placement`, and an optional `event_limit` and `basis` |
 | `surplus` | A percentage for each building, set by its sum insured | See below |
 | `per_risk` | Each building's loss above a threshold | A list of layers, from the bottom up |
 | `catastrophe` | A slice of the earthquake's total | The same |
@@ -60,6 +60,16 @@ of it, however much was placed.
 | `annual.premium` | The year's premium |
 | `annual.reinstatements` | The price of each, in percent of `premium`. `[0, 100]` is one free and one at full price, so the year's cover is three times `limit` |
 | `annual.used` | What it has already borne this year. For an aftershock, copy this from the last settlement |
+
+**A quota share's `basis`** is `"net"`, the default, for a percentage of what earlier contracts left,
+or `"gross"`, for a percentage of the original losses in its scope:
+```json
+{"quota_share": {"cession": 30, "basis": "gross", "placement": [{"reinsurer": "A", "share": 100}]}}
+```
+After a 20% quota share on a loss of 1000, that pays 300, where a net one pays 240. It's credited to
+the buildings by their original losses, and for a later surplus it takes its part of the original
+sums insured. It never takes more than earlier contracts left, in all or of any one building.
+[NOTES.md](NOTES.md) says what happens then.
 
 **A surplus** is written as in [example/surplus.json](example/surplus.json). It needs the sum insured
 of every building in its scope that has a loss, and the command exits with 1 if one is missing.
@@ -111,6 +121,8 @@ from outside, read them with `json.decode_strict<Program>`, which fails and says
 building's id with `Name.of(unicode.nfc(id))`, which is none if it's refused. To read a sheet with no
 `sum_insured` column by `csv.decode<Building>`, list that column in `allow_missing`.
 
+A gross quota share is `QuotaShare { cession: 30, basis: :gross, placement }`.
+
 A surplus is `:surplus(Surplus { … })`, as in [src/caller.tests](src/caller.tests). The rows of the
 sheet of cessions are in `settlement.contracts[c].layers[k].cessions`, where the contract's name is
 `settlement.contracts[c].contract` and the layer's number is `k + 1`. The JSON leaves them out.
@@ -122,10 +134,15 @@ Proved of `settle`, for all the losses and programs that can be built:
   or panics, as long as memory lasts.
 - Recoveries plus the retained loss equal the original loss to the peso, whether they're added up by
   reinsurer, by contract, by layer or by building.
-- The contracts apply in order. Each sees just what the earlier ones left of the buildings in its
-  scope, and leaves the others alone. A building is in scope exactly when it passes every list.
+- The contracts apply in order. Each pays only out of what the earlier ones left of the buildings in
+  its scope, which is its `subject_loss`, and leaves the others alone. All but a gross quota share
+  apply their terms to just that. A building is in scope exactly when it passes every list.
 - Each layer bears all that its terms call for, unless that's past its event limit or what remained
   of its annual limit, and then it bears exactly up to that limit.
+- A gross quota share bears its cession of the original losses in its scope, rounded down, or its
+  event limit or all that's left in its scope, if either is less.
+- A quota share that's handed the original losses and sums insured, as a first contract is, pays,
+  credits and leaves the same on either basis. Comparing the two whole settlements is only tested.
 - A layer's reinsurers together pay the placed share of its loss, rounded down, and are owed that
   share of its reinstatement premium. No other layer of the contract picks up the rest, though a
   later contract can.
@@ -136,7 +153,10 @@ Proved of `settle`, for all the losses and programs that can be built:
   Each reinstatement is charged at its own rate for the cover that it restores. Nothing is charged
   when nothing is restored, and a quota share or a surplus never charges.
 - No building recovers more than it lost. Its part of a contract's recovery is within a peso of its
-  proportion, or for a per-risk contract or a surplus, within a peso for each layer.
+  proportion, or for a per-risk contract or a surplus, within a peso for each layer. For a gross quota
+  share that's its proportion of the original losses, and holds if every building has that much left.
+  If one hasn't, each is still credited with at least its proportion, rounded down, or else all that's
+  left of its loss.
 - A surplus sees just the sum insured that earlier quota shares and surpluses left. Each layer is
   ceded exactly its own lines of that, and its loss on a building is the same part of the loss.
 - A surplus layer never bears more for a building than the sum ceded to it, and nothing for one within
@@ -151,6 +171,8 @@ Where the proofs stop:
   Those are only tested, by examples and against a separate model. The model is compared on every
   field of a settlement: peso by peso for small amounts, and by arithmetic on big integers for amounts
   of any size, with up to 24 contracts.
+- They don't say how the other buildings share a gross credit that one has no room for. That's tested
+  in the same ways.
 - They start at `Losses` and `Program`, and end at `Settlement`. Reading the files, the four output
   formats and the exit codes are only tested, by examples, damaged input and scripts that run the
   built command.
