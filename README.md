@@ -138,9 +138,9 @@ Proved of `settle`, for all the losses and programs that can be built:
   its scope, which is its `subject_loss`, and leaves the others alone. All but a gross quota share
   apply their terms to just that. A building is in scope exactly when it passes every list.
 - Each layer bears all that its terms call for, unless that's past its event limit or what remained
-  of its annual limit, and then it bears exactly up to that limit.
-- A gross quota share bears its cession of the original losses in its scope, rounded down, or its
-  event limit or all that's left in its scope, if either is less.
+  of its annual limit, and then it bears exactly up to that limit. A gross quota share has one more
+  limit: its cession is of the original losses in its scope, rounded down, and it bears that only up
+  to what earlier contracts left there.
 - A quota share that's handed the original losses and sums insured, as a first contract is, pays,
   credits and leaves the same on either basis. Comparing the two whole settlements is only tested.
 - A layer's reinsurers together pay the placed share of its loss, rounded down, and are owed that
