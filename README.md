@@ -135,14 +135,14 @@ Proved of `settle`, for all the losses and programs that can be built:
 - Recoveries plus the retained loss equal the original loss to the peso, whether they're added up by
   reinsurer, by contract, by layer or by building.
 - The contracts apply in order. Each pays only out of what the earlier ones left of the buildings in
-  its scope, which is its `subject_loss`, and leaves the others alone. All but a gross quota share
-  apply their terms to just that. A building is in scope exactly when it passes every list.
-- Each layer bears all that its terms call for, unless that's past its event limit or what remained
-  of its annual limit, and then it bears exactly up to that limit. A gross quota share has one more
-  limit: its cession is of the original losses in its scope, rounded down, and it bears that only up
-  to what earlier contracts left there.
-- A quota share that's handed the original losses and sums insured, as a first contract is, pays,
-  credits and leaves the same on either basis. Comparing the two whole settlements is only tested.
+  its scope, which is its `subject_loss`, and leaves the others alone. A building is in scope exactly
+  when it passes every list.
+- Each layer bears all that its terms call for on that loss, up to its event limit and what remained
+  of its annual limit, and no more. A quota share counts as one layer.
+- A gross quota share instead bears its percentage of the original losses in its scope, rounded down,
+  up to its event limit and its `subject_loss`.
+- Given the original losses and sums insured, as a first contract is, a quota share pays, credits and
+  leaves the same on either basis. That the two whole settlements are then equal is only tested.
 - A layer's reinsurers together pay the placed share of its loss, rounded down, and are owed that
   share of its reinstatement premium. No other layer of the contract picks up the rest, though a
   later contract can.
@@ -152,32 +152,37 @@ Proved of `settle`, for all the losses and programs that can be built:
 - A layer's used, remaining and restored cover follow exactly from its loss and its annual terms.
   Each reinstatement is charged at its own rate for the cover that it restores. Nothing is charged
   when nothing is restored, and a quota share or a surplus never charges.
-- No building recovers more than it lost. Its part of a contract's recovery is within a peso of its
-  proportion, or for a per-risk contract or a surplus, within a peso for each layer. For a gross quota
-  share that's its proportion of the original losses, and holds if every building has that much left.
-  If one hasn't, each is still credited with at least its proportion, rounded down, or else all that's
-  left of its loss.
+- No building recovers more than it lost.
+- A recovery is credited to the buildings in proportion to what's left of their losses, within a peso.
+  For a per-risk or surplus layer, it's by their losses in that layer, within a peso for each layer.
+- A gross quota share's recovery is credited by their original losses, within a peso, if every
+  building has that much left. If one hasn't, each gets at least its part, rounded down, or else all
+  that's left of its loss. The others can then get far more than their parts.
 - A surplus sees just the sum insured that earlier quota shares and surpluses left. Each layer is
-  ceded exactly its own lines of that, and its loss on a building is the same part of the loss.
+  ceded up to its own lines of that, above the retention and the lower layers. It takes the same part
+  of the building's loss, rounded down, counting that loss only up to the sum insured that it sees.
 - A surplus layer never bears more for a building than the sum ceded to it, and nothing for one within
-  its retention. Looking up which retention an occupancy has is only tested.
+  its retention.
 - A surplus layer's cessions list just the buildings on which it has a loss, in order, and add up to
   its recovery, to the peso. Each one's recovery is within a peso of its proportion, and its other
   amounts are exact. No other kind of layer has cessions.
 
 Where the proofs stop:
-- They don't say who gets a spare peso, among lines or among buildings, that a building's cessions
-  show the same spare pesos that it was credited with, or in what order the reinsurers are listed.
-  Those are only tested, by examples and against a separate model. The model is compared on every
-  field of a settlement: peso by peso for small amounts, and by arithmetic on big integers for amounts
-  of any size, with up to 24 contracts.
-- They don't say how the other buildings share a gross credit that one has no room for. That's tested
-  in the same ways.
+- Every rule about a surplus's amounts takes the building's retention as given. Looking it up in
+  `retention_by_occupancy`, or falling back on `retention`, is only tested.
+- These are only tested too, by examples and against a separate model:
+  - who gets a spare peso, among lines or among buildings;
+  - that a building's cessions show the same spare pesos that it was credited with;
+  - how the other buildings share a gross credit that one has no room for;
+  - the order in which the reinsurers are listed.
+
+  The model is compared on every field of a settlement, for amounts of any size and up to 24 contracts.
 - They start at `Losses` and `Program`, and end at `Settlement`. Reading the files, the four output
   formats and the exit codes are only tested, by examples, damaged input and scripts that run the
   built command.
-- They take two names to be the same only if they're spelled the same. That an accent's encoding or
-  an invisible character can't make a second name is only tested. A misspelled id isn't caught.
+- They take two names to be the same only if they're spelled the same. That an accent's encoding, or
+  a character that Unicode lists as a space or as ignorable, can't make a second name is only tested.
+  A misspelled id in a scope isn't caught, and matches no building.
 
 Checked at run time, as the input is built: amounts, lines and percentages are in range, shares add up to
 at most 100%, layers don't overlap, `used` is within the annual limit, the totals fit in 63 bits,
