@@ -64,3 +64,57 @@ maule) and mill (loss 800, sum insured 2000).
 7. **A damaged sheet that's still valid CSV is settled.** example/losses.csv without its last four
    bytes reads a loss of 95,000,001 as 95,000. A lone `"` typed as a ditto mark, in the last, ignored
    column of two rows, drops the second building. The statement has no count of buildings to check.
+
+## 2027-01-07, a second look at the same code
+I found no wrong amount and no panic. Both bugs above are still there. I found two more ways to get
+a good sheet refused, and neither is likely to be common.
+
+### What I tried
+- 2,000 random programs with no gross quota share, through this build and the one from before that
+  ticket (8c9c1ed). All four formats were the same, byte for byte.
+- 1,000 random programs through six earthquakes each, copying `used` from one to the next. No layer
+  passed its annual limit, and each year's premium was within rounding of the exact price. Every
+  line of the 6,000 statements matched the JSON.
+- Cases 1 to 7 of the gross ticket and of the surplus ticket, for who pays and who keeps what.
+- About 200 odd files and command lines: ways to write a number, JSON of the wrong shape, repeated
+  keys, padded headings, ids that look like formulas, a link, and the output piped back in. Also
+  1,500 sheets with notes of several lines, which were all read rightly.
+- 16,000 columns, 100,000 layers, and a million reinstatements, blank rows or ids in a scope: under
+  2 seconds each. A million buildings took 10 seconds through 50 quota shares, and 4 seconds and
+  800 MB for the cessions of five surplus layers.
+- The library, from a caller of my own: a million calls of `settle` in 2 seconds, and programs,
+  buildings and settlements written out and read back. Only the cessions were lost, as README.md says.
+
+### Bugs
+example/contracts.json shows both. Each sheet should settle a loss of 100, since README.md says that
+other columns are ignored.
+
+**3. Bug 1 also refuses a sheet with commas,** if the note has semicolons or tabs:
+```text
+id,region,occupancy,loss,nota
+a,maule,other,100,"Muro
+Techo; luz
+Agua; gas
+Piso; losa"
+```
+It exits with 1 and says `id: there's no column with this name`. It's accepted without the
+semicolons. Also, bug 1 isn't only in short sheets: its heading with many commas is still refused
+with 500 rows under it.
+
+**4. A Greek question mark (U+037E) in an ignored cell gets a sheet with semicolons refused.** Make it
+with `printf 'id;region;occupancy;loss;nota\na;maule;other;100;x\315\276\n'`. It exits with 1 and says
+`a row has a different number of cells than the header, on line 2`, though both have five. It's
+accepted if the cell is quoted, or in a sheet with commas.
+
+### For the owner to decide
+The surplus ticket (ada037c) already settled 3 and 5 above, and the misspelled id in 4, as right.
+
+8. **A thousands comma can be read as the next column.** Under
+   `id,region,occupancy,loss,sum_insured`, the hand-typed row `a,maule,other,250,000` settles a loss of
+   250, with a sum insured of 0 and no warning. It's refused if the row ends in the comma for its
+   blank sum insured. The row is valid CSV, so this is like 7.
+9. **A doubled space makes another name.** With `Casa 1` excluded, a 50% quota share still pays 50 of
+   a loss of 100 on `Casa  1`, and a sheet may list both. A space at either end is trimmed or refused.
+10. **The `'` in a printed sheet can go inside an id.** `Torre A,-B` is printed as `Torre A,'-B`, which
+    guards a spreadsheet that's set to another separator. NOTES.md says only that one goes before an
+    id, so a program that strips that one won't find the building.
