@@ -14,6 +14,10 @@ const gross = `{"name": "G", "cover": {"quota_share": {"cession": 30, "basis": "
 const per_risk = `{"name": "R", "cover": {"per_risk": [{"attachment": 500, "limit": 300,`
   + `"placement": [{"reinsurer": "Austral Re", "share": 100}]}]}}`
 
+// It leaves the mill 200, which is less than the 240 that's 30% of its loss.
+const deep = `{"name": "R", "cover": {"per_risk": [{"attachment": 200, "limit": 600,`
+  + `"placement": [{"reinsurer": "Austral Re", "share": 100}]}]}}`
+
 const surplus = `{"name": "S", "cover": {"surplus": {"retention": 400, "layers": [`
   + `{"lines": 4, "placement": [{"reinsurer": "Austral Re", "share": 100}]}]}}}`
 
@@ -95,10 +99,10 @@ test "the unplaced part stays with the insurer, even if too little is left for t
   settlement = settled([house, mill], [net.replace("20", "80"), gross.replace("100", "50")])
   expect shares(settlement) == "Andes Re 800, Pacific Re 100, insurer 100"
   expect settlement.contracts[1].layers[0].unplaced == 100
+  expect settlement.retained_by_building == [20, 80]
 }
 
 test "what one building has no room for is credited to the others in scope" {
-  deep = per_risk.replace("500", "200").replace("300", "600")
   rows = [house, mill, "shed,nuble,other,100,100"]
   terms = adding(gross, `"scope": {"excluded_buildings": ["shed"]}`, `"cover"`)
   settlement = settled(rows, [deep, terms])
@@ -110,4 +114,39 @@ test "two gross halves pay the whole loss, though both would round toward the sa
   half = gross.replace("30", "50")
   rows = ["a,maule,other,1,1", "b,maule,other,1,1"]
   expect settled(rows, [half, half.replace(`"G"`, `"H"`)]).retained_by_building == [0, 0]
+}
+
+test "what a short building has no room for isn't paid for another" {
+  (house_loss, pacific, kept) = each((200, 260, 140), (20, 206, 14), (191, 258, 133))
+  settlement = settled([house.replace("200", "{house_loss}"), mill], [deep, gross])
+  expect shares(settlement) == "Austral Re 600, Pacific Re {pacific}, insurer {kept}"
+  expect settlement.retained_by_building == [kept, 0]
+  expect settlement.contracts[1].subject_loss == house_loss + 200
+}
+
+test "with a short building, the placement applies to the total of the parts" {
+  settlement = settled([house, mill], [deep, gross.replace("100", "50")])
+  expect shares(settlement) == "Austral Re 600, Pacific Re 130, insurer 270"
+  payout = settlement.contracts[1].layers[0]
+  expect (payout.loss, payout.unplaced) == (260, 130)
+  expect settlement.retained_by_building == [170, 100]
+}
+
+test "with a short building, what an event limit allows is credited by the parts" {
+  settlement = settled([house, mill], [deep, adding(gross, `"event_limit": 100`, `"cession"`)])
+  expect shares(settlement) == "Austral Re 600, Pacific Re 100, insurer 300"
+  expect settlement.retained_by_building == [177, 123]
+}
+
+test "a building that's already paid in full takes away none of another's later cover" {
+  whole_mill = adding(net.replace("20", "100"), `"scope": {"buildings": ["mill"]}`, `"cover"`)
+  later = only_in(per_risk.replace("500", "50").replace("300", "1000"), "maule")
+  expect shares(settled([house, mill], [whole_mill, gross, later]))
+    == "Andes Re 800, Pacific Re 60, Austral Re 90, insurer 50"
+}
+
+test "a net half and a gross half pay the whole loss, though each building's half is odd" {
+  rows = ["a", "b", "c", "d"].map(id => "{id},maule,other,,101")
+  expect shares(settled(rows, [net.replace("20", "50"), gross.replace("30", "50")]))
+    == "Andes Re 202, Pacific Re 202, insurer 0"
 }
