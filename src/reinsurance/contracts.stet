@@ -4,7 +4,7 @@ import json { Json }
 import ./excess
 import ./layers { Tower }
 import ./losses { Building }
-import ./money { Pesos, is_in_proportion_within }
+import ./money { Pesos, is_in_proportion_within, whole }
 import ./names { Name, repeated_name }
 import ./payouts { Payout, Response, is_spread_by_loss }
 import ./quota_share { QuotaShare }
@@ -130,6 +130,15 @@ pub spec fn Cover.spreads(
   }
 }
 
+// Whatever earlier contracts paid, a quota share pays no more for a building than its cession of
+// that building's original loss, rounded up.
+pub spec fn Cover.keeps_to_cession(self, credits: [Int], buildings: [Building]) -> Bool {
+  :quota_share(terms) = self else return true
+  credits.size == buildings.size and every i, building in buildings {
+    (credits[i] - 1) * whole < building.loss * terms.cession.units
+  }
+}
+
 fn Cover.respond(
   self,
   scope: Scope,
@@ -138,7 +147,10 @@ fn Cover.respond(
   losses: [Int],
 ) -> Response {
   proved require buildings.size == sums.size == losses.size and every sum in sums { sum >= 0 }
-  proved require every loss in losses { loss >= 0 }
+  proved require every i in 0..losses.size {
+    0 <= losses[i] <= original_losses(scope, buildings)[i]
+  }
+
   proved require losses.sum() <= Int.max_value()
   proved require buildings.sum(building => building.loss) <= Int.max_value()
   proved require @full_price() <= Int.max_value()
@@ -148,6 +160,7 @@ fn Cover.respond(
     and @owes(scope, buildings, sums, losses, result.layers)
     and @allows(result.layers)
   claim @spreads(result.by_building, scope, buildings, sums, losses, result.layers)
+  claim @keeps_to_cession(result.by_building, buildings)
   claim every payout in result.layers { payout.charges_only_for_use() }
 
   match self {
@@ -189,6 +202,7 @@ pub spec fn Contract.settles(
     and (every i in 0..buildings.size { 0 <= credits[i] <= losses[i] })
     and @cover.owes(@scope, buildings, sums, losses, outcome.layers)
     and @cover.spreads(credits, @scope, buildings, sums, losses, outcome.layers)
+    and @cover.keeps_to_cession(credits, buildings)
 }
 
 internal fn Contract.subject_losses(self, buildings: [Building], left: [Int]) -> List<Int> {
@@ -209,7 +223,8 @@ internal fn Contract.apply(
   edit left: List<Int>,
 ) -> Outcome {
   proved require sums.size == buildings.size and every sum in sums { sum >= 0 }
-  proved require left.size == buildings.size and every loss in left { loss >= 0 }
+  proved require left.size == buildings.size
+  proved require every i in 0..left.size { 0 <= left[i] <= buildings[i].loss }
   proved require buildings.sum(building => building.loss) <= Int.max_value()
   proved require left.sum() <= Int.max_value() and @cover.full_price() <= Int.max_value()
   claim never panics
