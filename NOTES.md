@@ -1,14 +1,7 @@
 # Notes
 
 ## Open questions
-A gross quota share can call for more than earlier contracts left, which rules 2 and 5 forbid. The
-rules win, in these ways. Is that how the treaties are worded?
-1. **In its whole scope.** It bears only what's left, and its placement applies to that. On a loss of
-   1000 after an 80% quota share, a 30% gross one bears 200 and not 300. Placed 50%, it pays 100.
-2. **On one building.** It still pays in full, and what that building has no room for is credited to
-   the others in scope, in proportion to what they then have left. On losses of 200 and 800, after a
-   per-risk contract paid 600 of the second, a 30% gross one pays 300: 100 and 200, not 60 and 240.
-   The other reading is that it pays only 260, and the insurer keeps the 40.
+None.
 
 ## Rules that must always hold
 1. What the reinsurers pay and what the insurer keeps add up to the original loss, to the peso.
@@ -23,6 +16,8 @@ rules win, in these ways. Is that how the treaties are worded?
    within its retention.
 8. A surplus layer's rows in the sheet of cessions add up to its recovery, to the peso.
 9. A gross quota share that comes first in the order gives the same settlement as a net one.
+10. A gross quota share never pays more for a building than its cession of that building's original
+    loss, rounded up.
 
 ## Other rules
 - A later contract may cover the part of an earlier layer that nobody underwrote. So a loss of 100 in
@@ -41,10 +36,13 @@ rules win, in these ways. Is that how the treaties are worded?
   remainders, and on a tie to whichever is listed first. Since the placed share is rounded first, a
   line can end up over a peso below its exact share of the layer, though never two.
 - A recovery is credited to the buildings in scope in proportion to what's left of their losses, or
-  for a per-risk or surplus layer, to their losses within that layer, or for a gross quota share, to
-  their original losses. That's what later contracts see.
+  for a per-risk or surplus layer, to their losses within that layer, or for a gross quota share, as
+  README.md says. That's what later contracts see.
 - A gross quota share's cession is a percentage of the original losses in its scope, but its
   `subject_loss` is still what earlier contracts left there.
+- A building is short even if it lacks only a fraction of a peso, as with 50 left of a cession of 50.5.
+- A gross quota share's placement applies to what it bears, even if that's less than its cession. On
+  a loss of 1000 after an 80% quota share, a 30% gross one bears 200. Placed 50%, it pays 100.
 - The unplaced part of a layer uses up its limits too, and earns no premium.
 - Used cover is always restored while a reinstatement remains. The premium is reported beside the
   loss, and isn't netted against a recovery or added to the retained loss.

@@ -68,8 +68,13 @@ or `"gross"`, for a percentage of the original losses in its scope:
 ```
 After a 20% quota share on a loss of 1000, that pays 300, where a net one pays 240. It's credited to
 the buildings by their original losses, and for a later surplus it takes its part of the original
-sums insured. It never takes more than earlier contracts left, in all or of any one building.
-[NOTES.md](NOTES.md) says what happens then.
+sums insured.
+
+A building in its scope is *short* if less is left of its loss than the cession of its original loss.
+If any is, each building's *part* is that cession, rounded up, or what's left of its loss if that's
+less. The treaty then bears the total of the parts, up to its cession of the whole and its event
+limit, and its recovery is credited in proportion to the parts. So on losses of 200 and 800, after a
+per-risk layer has paid 600 of the second, the one above pays 260: 60 and 200.
 
 **A surplus** is written as in [example/surplus.json](example/surplus.json). It needs the sum insured
 of every building in its scope that has a loss, and the command exits with 1 if one is missing.
@@ -140,7 +145,9 @@ Proved of `settle`, for all the losses and programs that can be built:
 - Each layer bears all that its terms call for on that loss, up to its event limit and what remained
   of its annual limit, and no more. A quota share counts as one layer.
 - A gross quota share instead bears its percentage of the original losses in its scope, rounded down,
-  up to its event limit and its `subject_loss`.
+  up to its event limit and, if a building is short, the total of the parts.
+- A quota share never pays more for a building than its cession of that building's original loss,
+  rounded up.
 - Given the original losses and sums insured, as a first contract is, a quota share pays, credits and
   leaves the same on either basis. That the two whole settlements are then equal is only tested.
 - A layer's reinsurers together pay the placed share of its loss, rounded down, and are owed that
@@ -155,9 +162,8 @@ Proved of `settle`, for all the losses and programs that can be built:
 - No building recovers more than it lost.
 - A recovery is credited to the buildings in proportion to what's left of their losses, within a peso.
   For a per-risk or surplus layer, it's by their losses in that layer, within a peso for each layer.
-- A gross quota share's recovery is credited by their original losses, within a peso, if every
-  building has that much left. If one hasn't, each gets at least its part, rounded down, or else all
-  that's left of its loss. The others can then get far more than their parts.
+- A gross quota share's recovery is credited by their original losses, or by their parts if a building
+  is short, within a peso.
 - A surplus sees just the sum insured that earlier quota shares and surpluses left. Each layer is
   ceded up to its own lines of that, above the retention and the lower layers. It takes the same part
   of the building's loss, rounded down, counting that loss only up to the sum insured that it sees.
@@ -173,7 +179,6 @@ Where the proofs stop:
 - These are only tested too, by examples and against a separate model:
   - who gets a spare peso, among lines or among buildings;
   - that a building's cessions show the same spare pesos that it was credited with;
-  - how the other buildings share a gross credit that one has no room for;
   - the order in which the reinsurers are listed.
 
   The model is compared on every field of a settlement, for amounts of any size and up to 24 contracts.

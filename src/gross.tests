@@ -102,12 +102,15 @@ test "the unplaced part stays with the insurer, even if too little is left for t
   expect settlement.retained_by_building == [20, 80]
 }
 
-test "what one building has no room for is credited to the others in scope" {
-  rows = [house, mill, "shed,nuble,other,100,100"]
+test "a building outside the scope is neither short nor given a part" {
   terms = adding(gross, `"scope": {"excluded_buildings": ["shed"]}`, `"cover"`)
-  settlement = settled(rows, [deep, terms])
-  expect shares(settlement) == "Austral Re 600, Pacific Re 300, insurer 200"
-  expect settlement.retained_by_building == [100, 0, 100]
+  settlement = settled([house, mill, "shed,nuble,other,100,100"], [deep, terms])
+  expect shares(settlement) == "Austral Re 600, Pacific Re 260, insurer 240"
+  expect settlement.retained_by_building == [140, 0, 100]
+
+  // Parts of 1 and 1 would give the one peso to the first building.
+  rows = ["a,maule,other,,1", "b,maule,other,,3", mill]
+  expect settled(rows, [deep, only_in(gross, "maule")]).retained_by_building == [1, 2, 200]
 }
 
 test "two gross halves pay the whole loss, though both would round toward the same building" {

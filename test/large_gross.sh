@@ -1,6 +1,6 @@
 #!/bin/sh
 # Settles a million buildings through a gross quota share, after a per-risk contract has left a
-# third of them too little for their part. It has to pay in full, and overdraw no building.
+# third of them too little for their part. It has to pay each building's part and no more.
 set -eu
 
 awk 'BEGIN {
@@ -26,7 +26,13 @@ END
 column_total() { awk -F, -v n="$2" 'NR > 1 { sum += $n } END { printf "%.0f", sum }' "$1"; }
 stated() { tr -d , < statement | sed -n "s/^$1  *\([0-9]*\).*/\1/p"; }
 
-[ "$(stated 'Pacific Re')" -eq $(($(column_total losses.csv 4) * 30 / 100)) ]
+# A part is 30% of the loss, rounded up, or the 100,000,000 that R leaves if that's less.
+parts=$(awk -F, 'NR > 1 {
+  part = int(($4 * 3 + 9) / 10)
+  sum += part < 100000000 ? part : 100000000
+} END { printf "%.0f", sum }' losses.csv)
+
+[ "$(stated 'Pacific Re')" = "$parts" ]
 [ "$(column_total sheet.csv 4)" = "$(stated 'Retained by the insurer')" ]
 [ "$(grep -c - sheet.csv)" -eq 0 ]
 [ "$(grep -c ',0$' sheet.csv)" -gt 300000 ]

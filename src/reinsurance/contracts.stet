@@ -4,7 +4,7 @@ import json { Json }
 import ./excess
 import ./layers { Tower }
 import ./losses { Building }
-import ./money { Pesos, is_in_proportion_within, whole }
+import ./money { Pesos, whole }
 import ./names { Name, repeated_name }
 import ./payouts { Payout, Response, is_spread_by_loss }
 import ./quota_share { QuotaShare }
@@ -81,8 +81,11 @@ pub spec fn Cover.owes(
   payouts: [Payout],
 ) -> Bool {
   match self {
-    :quota_share(terms) if terms.basis == :gross => payouts.size == 1
-      and terms.owes(original_losses(scope, buildings).sum(), losses.sum(), payouts[0])
+    :quota_share(terms) if terms.basis == :gross => {
+      original = original_losses(scope, buildings)
+      payouts.size == 1
+        and terms.owes(original.sum(), terms.weights(original, losses).sum(), payouts[0])
+    }
     :quota_share(terms) => payouts.size == 1 and terms.owes(losses.sum(), losses.sum(), payouts[0])
     :surplus(terms) => payouts.size == terms.layers.size
       and every k, payout in payouts { terms.owes(k, buildings, sums, losses, payout) }
@@ -121,8 +124,7 @@ pub spec fn Cover.spreads(
 ) -> Bool {
   match self {
     :quota_share(terms) if terms.basis == :gross => {
-      recovery = payouts.sum(payout => payout.recovery)
-      is_in_proportion_within(credits, recovery, original_losses(scope, buildings), losses)
+      is_spread_by_loss(credits, terms.weights(original_losses(scope, buildings), losses), payouts)
     }
     :quota_share(_) | :catastrophe(_) => is_spread_by_loss(credits, losses, payouts)
     :surplus(terms) => terms.spreads(credits, buildings, sums, losses, payouts)

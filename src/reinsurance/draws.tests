@@ -62,6 +62,7 @@ pub fn short(edit rng: Rng) -> (Losses, Program) {
   terms = QuotaShare {
     cession: shares[rng.below(shares.size)],
     basis: :gross,
+    event_limit: if rng.below(4) == 0 { rng.below(100) } else { none },
     placement: placed_with("B", if rng.below(2) == 0 { 100 } else { 80 }),
   }
 

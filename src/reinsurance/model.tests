@@ -213,6 +213,21 @@ fn Books.credit(edit self, amount: Int, weights: [Int]) {
   for i, part in deal(amount, weights, @pace) { @left[i] -= part }
 }
 
+// The loss, less the insurer's own percentage of it rounded down.
+fn cession_up(terms: QuotaShare, loss: Int) -> Int {
+  loss - ratio([loss, hundred_percent - terms.cession.units], [hundred_percent])
+}
+
+// A whole number of pesos is below a cession just if it's below that cession rounded up.
+fn short_count(terms: QuotaShare, original: [Int], left: [Int]) -> Int {
+  var count = 0
+  for i, loss in original {
+    if left[i] < cession_up(terms, loss) { count += 1 }
+  }
+
+  count
+}
+
 fn Books.apply_quota_share(
   edit self,
   terms: QuotaShare,
@@ -228,10 +243,13 @@ fn Books.apply_quota_share(
 
   var loss = ratio([weights.sum(), terms.cession.units], [hundred_percent])
   if terms.event_limit is some(limit) and limit < loss { loss = limit }
-  if is_gross and seen.sum() < loss { loss = seen.sum() }
+  if is_gross and short_count(terms, weights, seen) > 0 {
+    weights = List.filled_by(seen.size, i => min(cession_up(terms, weights[i]), seen[i]))
+    if weights.sum() < loss { loss = weights.sum() }
+  }
+
   paid = @charge(Borne { loss }, terms.placement)
   @credit(paid, weights)
-  if is_gross { @move_overdrafts(scope, buildings) }
 
   for i, building in buildings {
     if not is_in_scope(scope, building) { continue }
@@ -244,17 +262,6 @@ fn Books.apply_quota_share(
     ]
     @take_off(i, min(ratio(factors, [hundred_percent, hundred_percent]), sum))
   }
-}
-
-// Takes back what any building was credited beyond its loss, and credits it to the rest in scope.
-fn Books.move_overdrafts(edit self, scope: Scope, buildings: [Building]) {
-  var overdrawn = 0, balances = List.filled(buildings.size, 0)
-  for i, building in buildings {
-    if @left[i] < 0 { overdrawn -= replace(edit @left[i], 0) }
-    if is_in_scope(scope, building) { balances[i] = @left[i] }
-  }
-
-  @credit(overdrawn, balances)
 }
 
 fn Books.apply_surplus(
@@ -448,10 +455,10 @@ test "the short draws reach gross quota shares that run short, in all or on one 
       if is_in_scope(program.contracts[1].scope, building) { Int(building.loss) } else { 0 }
     })
 
-    parts = deal(outcome.recovery, original, :by_stride)
+    :quota_share(terms) = program.contracts[1].cover else panic("the draw puts one second")
     if outcome.layers[0].loss == outcome.subject_loss {
       if 0 < outcome.subject_loss < original.sum() { short_in_all += 1 }
-    } else if any i in 0..left.size { parts[i] > left[i] } {
+    } else if short_count(terms, original, left) > 0 {
       short_on_one += 1
     }
   }

@@ -23,6 +23,15 @@ internal fn portion(amount: Pesos, part: Int, total: Int) -> Pesos {
   amount.mul_div(part, total, :floor) else never
 }
 
+// The same, rounded up.
+internal fn portion_up(amount: Pesos, part: Int, total: Int) -> Pesos {
+  require 0 <= part <= total and total > 0
+  claim (result - 1) * total < amount * part <= result * total
+  claim result <= amount
+
+  amount.mul_div(part, total, :ceiling) else never
+}
+
 // `part` is less than a peso from `amount * weight / total`. Without any weight, it's nothing.
 internal spec fn is_in_proportion(part: Int, amount: Int, weight: Int, total: Int) -> Bool {
   if total == 0 { part == 0 } else { (part - 1) * total < amount * weight < (part + 1) * total }
@@ -57,43 +66,4 @@ internal fn apportion(amount: Pesos, weights: [Int]) -> List<Int> {
 
   if amount == 0 { return List.filled(weights.size, 0) }
   decimal.split_by_weights(amount, weights) else panic("some weight is positive")
-}
-
-// Each part is in proportion to its weight if there's room for that. Even if there isn't, each is
-// at least its proportion rounded down, or else fills its room.
-internal spec fn is_in_proportion_within(
-  parts: [Int],
-  amount: Int,
-  weights: [Int],
-  room: [Int],
-) -> Bool {
-  if parts.size != room.size or weights.size != room.size { return false }
-  total = weights.sum()
-  has_room = every i in 0..room.size { amount * weights[i] <= room[i] * total }
-  every i in 0..room.size {
-    min(least_part(amount, weights[i], total), room[i]) <= parts[i] <= room[i]
-      and if has_room { is_in_proportion(parts[i], amount, weights[i], total) }
-  }
-}
-
-// Divides an amount as `apportion` does, but gives no part more than its room. What doesn't fit
-// goes to the others, in proportion to the room that they still have.
-internal fn apportion_within(amount: Pesos, weights: [Int], room: [Int]) -> List<Int> {
-  proved require weights.size == room.size
-  proved require every i in 0..room.size { weights[i] >= 0 and room[i] >= 0 }
-  proved require amount <= weights.sum() and amount <= room.sum()
-  claim never panics
-  claim result.size == room.size and result.sum() == amount
-  claim every i in 0..room.size { 0 <= result[i] <= room[i] }
-  claim is_in_proportion_within(result, amount, weights, room)
-
-  parts = apportion(amount, weights)
-  if every i in 0..room.size { parts[i] <= room[i] } { return parts }
-
-  fitted = List.filled_by(room.size, i => min(parts[i], room[i]))
-  prove every i in 0..room.size { 0 <= fitted[i] <= parts[i] }
-  prove fitted.sum() <= parts.sum()
-  spare_room = List.filled_by(room.size, i => room[i] - fitted[i])
-  moved = apportion(amount - fitted.sum(), spare_room)
-  List.filled_by(room.size, i => fitted[i] + moved[i])
 }

@@ -21,6 +21,17 @@ test "the event limit is for the whole cession, before the unplaced part is take
   expect response.by_building == [120, 40]
 }
 
+test "a building is short if it lacks even a fraction of a peso" {
+  terms = QuotaShare { cession: 50, basis: :gross, placement: placed_with("A") }
+  expect terms.respond([3, 3, 10], [1, 1, 10]).by_building == [1, 1, 5]
+  expect terms.respond([3, 3, 10], [2, 2, 10]).by_building == [2, 1, 5]
+}
+
+test "parts that are rounded up never come to more than the cession of the whole" {
+  terms = QuotaShare { cession: 50, basis: :gross, placement: placed_with("A") }
+  expect terms.respond([1, 1, 1, 1], [0, 1, 1, 1]).by_building == [0, 1, 1, 0]
+}
+
 test "the placed cession comes off a sum insured, rounded once, whatever the event limit" {
   terms = QuotaShare { cession: 50, event_limit: each(none, 0), placement: placed_with("A", 80) }
   expect [1000, 5, 3, 2, 0].map(sum => terms.sum_left(sum, sum)) == [600, 3, 2, 2, 0]
