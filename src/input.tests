@@ -191,3 +191,26 @@ test "a character that can't be seen never makes a second name" {
     }
   }
 }
+
+const one_loss: List<Building> = [
+  Building { id: "a", region: :maule, occupancy: :other, loss: 100 },
+]
+
+const long_note = "id;region;occupancy;loss;nota\n"
+  + "a;maule;other;100;\"Muro\nTecho, luz\nAgua, gas\nPiso, losa\"\n"
+
+test "separators in a note or a heading don't get a sheet refused" {
+  text = each(
+    long_note,
+    "id,region,occupancy,loss,nota\na,maule,other,100,\"Muro\nTecho; luz\nAgua; gas\nPiso; losa\"\n",
+    "id;region;occupancy;loss;Calle, número, depto, comuna, ciudad, país\n"
+      + "a;maule;other;100;Prat 12, Talca\n",
+    "id|region|occupancy|loss\na|maule|other|100\n",
+  )
+  expect read_losses(text).buildings == one_loss
+}
+
+test "the column that's named as missing is the one that is" {
+  expect losses_refusal(long_note.replace(";loss;", ";perdida;"))
+    == "loss: there's no column with this name (no field matches 'perdida' or 'nota'), on line 1"
+}
