@@ -1,7 +1,9 @@
 # Notes
 
 ## Open questions
-None.
+1. **Should an ignored column's heading be able to change the separator?** It can if it's unquoted and
+   spells out all four needed columns. `id;region;occupancy;loss;x,id,region,occupancy,loss` is a tie,
+   which goes to the comma as the ticket says. So we take rule 11 to be about the rows below it.
 
 ## Rules that must always hold
 1. What the reinsurers pay and what the insurer keeps add up to the original loss, to the peso.
@@ -18,6 +20,7 @@ None.
 9. A gross quota share that comes first in the order gives the same settlement as a net one.
 10. A gross quota share never pays more for a building than its cession of that building's original
     loss, rounded up.
+11. In a well-formed sheet, what the ignored cells hold never changes the answer.
 
 ## Other rules
 - A later contract may cover the part of an earlier layer that nobody underwrote. So a loss of 100 in

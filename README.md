@@ -28,9 +28,11 @@ a thousand such contracts take about 40 seconds.
 
 Amounts are whole pesos. Percentages are numbers such as `12.5`, with up to six places.
 
-**The losses** are UTF-8 CSV, with commas or semicolons, and one row for each building. The columns
-are `id`, `region`, `occupancy`, `loss` and an optional `sum_insured`, which is blank if it's unknown.
+**The losses** are UTF-8 CSV, with a heading row and then one row for each building. The four needed
+columns are `id`, `region`, `occupancy` and `loss`. An optional `sum_insured` is blank if it's unknown.
 Any others are ignored.
+- The heading row alone decides the separator. It's whichever of comma, semicolon, tab and `|` gives
+  the most of the four needed columns, or the first of those on a tie.
 - Regions: `arica_y_parinacota`, `tarapaca`, `antofagasta`, `atacama`, `coquimbo`, `valparaiso`,
   `metropolitana`, `ohiggins`, `maule`, `nuble`, `biobio`, `araucania`, `los_rios`, `los_lagos`,
   `aysen`, `magallanes`.

@@ -28,7 +28,7 @@ test "losses are read as a spreadsheet saves them" {
 
 test "a loss has to be plain whole pesos, since 250.000 may mean a quarter of a million" {
   amount = each("250.000", "250.5", "1.250.000", `"250,000"`, "2.5E+11", "", "-1")
-  separator = each(",", ";")
+  separator = each(",", ";", "\t", "|")
   text = header.replace(",", separator) + ["a", "maule", "public", amount].join(separator)
   expect losses_refusal(text) is some(refusal) and refusal.starts_with("loss: ")
 }
@@ -49,7 +49,7 @@ test "a sum insured is unknown if it's blank, or has no column" {
 
 test "a sum insured is checked as a loss is" {
   amount = each("250.000", "250.5", "1.250.000", `"250,000"`, "2.5E+11", "-1", "null", "{1 << 62}0")
-  separator = each(",", ";")
+  separator = each(",", ";", "\t", "|")
   start = (insured_header + "a,maule,public,").replace(",", separator)
   as_loss = losses_refusal(start + "{amount}{separator}1") else panic("it's no loss")
   expect losses_refusal(start + "1{separator}{amount}") == as_loss.replace("loss:", "sum_insured:")
@@ -213,4 +213,21 @@ test "separators in a note or a heading don't get a sheet refused" {
 test "the column that's named as missing is the one that is" {
   expect losses_refusal(long_note.replace(";loss;", ";perdida;"))
     == "loss: there's no column with this name (no field matches 'perdida' or 'nota'), on line 1"
+}
+
+test "the separator that gives the most needed columns wins, or the first on a tie" {
+  expect separator_of("id,region,x;occupancy;loss;id") == ';'
+  expect separator_of("loss,loss,loss,x|id|region") == '|'
+  expect separator_of("id,sum_insured,x;id;region") == ';'
+  expect separator_of("id|x\tid\tx;id;x,id") == ','
+  expect separator_of("id|x\tid\tx;id") == ';'
+  expect separator_of("id|x\tid") == '\t'
+  expect separator_of("a;b\nid;region;occupancy;loss") == ','
+}
+
+test "headings that are quoted, padded or below a blank line still give the separator" {
+  heading =
+    each(`"id";"region";"occupancy";"loss"`, "\u{feff}\n id;\tregion ;occupancy\u{a0};loss ")
+  expect read_losses(heading + "\na;maule;other;100").buildings == one_loss
+  expect separator_of("x;\u{a0}id\t") == ';'
 }
