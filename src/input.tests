@@ -231,3 +231,8 @@ test "headings that are quoted, padded or below a blank line still give the sepa
   expect read_losses(heading + "\na;maule;other;100").buildings == one_loss
   expect separator_of("x;\u{a0}id\t") == ';'
 }
+
+test "two ignored columns may have one heading" {
+  text = "id,region,occupancy,loss,comuna,comuna\na,maule,other,100,Talca,Talca\n"
+  expect read_losses(text).buildings == one_loss
+}

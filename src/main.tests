@@ -80,6 +80,15 @@ test "a file that's wrong or missing is named, and nothing is printed" with scen
   })
 }
 
+test "a repeat of a column that's read is named, and nothing is printed" with scenarios {
+  with_example(() => {
+    column = each("loss", "sum_insured")
+    write_file("two.csv", "id,region,occupancy,loss,{column},{column}\na,maule,other,100,100,100\n")
+    expect run_command("two.csv contracts.json")
+      == refused(1, "two.csv: {column}: two columns have the same name, on line 1")
+  })
+}
+
 test "a missing sum insured is named in every format, and nothing is printed" with scenarios {
   with_example(() => {
     write_file("blank.csv", "id,region,occupancy,loss,sum_insured\nmill,maule,industrial,1000,\n")
