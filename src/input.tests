@@ -236,3 +236,11 @@ test "two ignored columns may have one heading" {
   text = "id,region,occupancy,loss,comuna,comuna\na,maule,other,100,Talca,Talca\n"
   expect read_losses(text).buildings == one_loss
 }
+
+test "any column that's read is refused if it's repeated, however it's written" {
+  column = each(csv.column_names<Building>())
+  again = each("?", " ?", "?\u{a0}", `"?"`).replace("?", column)
+  row = each("", "a,maule,other,100,100,x,x,100\n")
+  expect losses_refusal("\nid,region,occupancy,loss,sum_insured,x,x,{again}\n{row}")
+    == "{column}: two columns have the same name, on line 2"
+}

@@ -34,9 +34,10 @@ fn cells_of(building: Building) -> List<Text> {
 fn draw_sheet(edit rng: Rng, buildings: [Building]) -> Text {
   var rows: List<List<Text>> = [["id", "region", "occupancy", "loss", "sum_insured"]]
   rows.append(buildings.map(cells_of))
-  for number in 0..rng.below(4) {
+  headings = List.filled_by(2, _ => draw_text(edit rng))
+  for _ in 0..rng.below(4) {
     column = rng.below(rows[0].size + 1)
-    rows[0].insert(column, draw_text(edit rng) + "{number}")
+    rows[0].insert(column, headings[rng.below(2)])
     for i in 1..rows.size { rows[i].insert(column, draw_text(edit rng)) }
   }
 
