@@ -30,7 +30,7 @@ Amounts are whole pesos. Percentages are numbers such as `12.5`, with up to six 
 
 **The losses** are UTF-8 CSV, with a heading row and then one row for each building. The four needed
 columns are `id`, `region`, `occupancy` and `loss`. An optional `sum_insured` is blank if it's unknown.
-Any others are ignored.
+Any others are ignored, even if two have one heading. A repeat of one of the five is refused.
 - The heading row alone decides the separator. It's whichever of comma, semicolon, tab and `|` gives
   the most of the four needed columns, or the first of those on a tie.
 - Regions: `arica_y_parinacota`, `tarapaca`, `antofagasta`, `atacama`, `coquimbo`, `valparaiso`,

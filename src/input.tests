@@ -122,7 +122,7 @@ test "a row or a header that could be read two ways is refused" {
   expect losses_refusal(header + "a,maule,public,1,250")
     == "a row has a different number of cells than the header, on line 2"
   expect losses_refusal("id,region,occupancy,loss,loss\na,maule,public,1,2")
-    == "two columns have the same name, on line 1"
+    == "loss: two columns have the same name, on line 1"
 }
 
 test "a percentage has to be above 0 and at most 100, and is never rounded" {
@@ -243,4 +243,21 @@ test "any column that's read is refused if it's repeated, however it's written" 
   row = each("", "a,maule,other,100,100,x,x,100\n")
   expect losses_refusal("\nid,region,occupancy,loss,sum_insured,x,x,{again}\n{row}")
     == "{column}: two columns have the same name, on line 2"
+}
+
+test "a note may be of any length" {
+  expect read_losses(long_note.replace("Muro", "x".repeat(2 << 20))).buildings == one_loss
+}
+
+test "a message names the line in the user's sheet, and its first mistake" {
+  sheet = "\n" + long_note.replace("nota", "\"no\r\nta\"") + "\n;;;;\n"
+  (rows, refusal) = each(
+    ("b;maule;other;x;\nc;maule;other;1;2\"", "loss: must be a whole number"),
+    (
+      "b;maule;other;1\nc;maule;other;1;2\"",
+      "a row has a different number of cells than the header",
+    ),
+    ("b;maule;other;1;\"x\nc;maule;other;x;", csv.ErrorKind.unclosed_quote.message().text()),
+  )
+  expect losses_refusal(sheet + rows) == "{refusal}, on line 10"
 }
