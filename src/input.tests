@@ -261,3 +261,8 @@ test "a message names the line in the user's sheet, and its first mistake" {
   )
   expect losses_refusal(sheet + rows) == "{refusal}, on line 10"
 }
+
+test "a Greek question mark isn't a separator" {
+  expect read_losses("id;region;occupancy;loss;nota\na;maule;other;100;x\u{37e}\n").buildings
+    == one_loss
+}
