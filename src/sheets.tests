@@ -8,7 +8,25 @@ import ./reinsurance/reinsurance { Building, Occupancy, Region }
 const separators: [csv.Separator] = [',', ';', '\t', '|']
 
 const pieces: [Str] = [
-  "Muro", "ñ", "12", " ", ",", ", luz", ";", "; gas", "\t", "|", "\n", "\nPiso", "\r\n", "\r", "\"",
+  "Muro",
+  "ñ",
+  "12",
+  " ",
+  ",",
+  ", luz",
+  ";",
+  "; gas",
+  "\t",
+  "|",
+  "\n",
+  "\nPiso",
+  "\r\n",
+  "\r",
+  "\"",
+  "\u{37e}",
+  "\u{a0}",
+  "\u{303}",
+  "\u{feff}",
 ]
 
 fn draw_text(edit rng: Rng) -> Text {
@@ -51,4 +69,26 @@ test "what the ignored cells hold never changes the buildings that are read" (se
   var rng = random.new(seed)
   buildings = List.filled_by(rng.below(4), number => draw_building(edit rng, number))
   expect input.read_losses(draw_sheet(edit rng, buildings)).buildings == buildings
+}
+
+test "no character beyond ASCII ends a cell or a row" {
+  var note = ""
+  for code in 0x80..0x110000 {
+    if Char.of(u32(code)) is some(c) { note.push_char(c) }
+  }
+
+  sheet = "id,nota,region,occupancy,loss\na,?,maule,other,100\n"
+  text = sheet.replace(",", "{Char(each(separators))}").replace("?", note)
+  expect input.read_losses(text).total == 100
+}
+
+test "an id is respelled alike in both files, whether or not its cell is quoted" {
+  id = "Vin\u{303}a\u{a0}1\u{37e}2"
+  cell = each("?", `"?"`).replace("?", id)
+  sheet = "id,region,occupancy,loss\n?,maule,other,100\n"
+  text = sheet.replace(",", "{Char(each(separators))}").replace("?", cell)
+  expect input.read_losses(text).buildings[0].id == "Viña 1;2"
+
+  terms = `{"contracts": [{"name": "?", "cover": {"per_risk": []}}]}`.replace("?", id)
+  expect input.read_program(terms).contracts[0].name == "Viña 1;2"
 }
