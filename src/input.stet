@@ -25,7 +25,7 @@ pub fn read_losses(text: Str) -> Losses {
   check_repeats(headings)
 
   var sheet = Sheet { separator }
-  sheet.copy_from(respelled(text), headings) catch e {
+  sheet.copy_from(text, headings) catch e {
     _ = sheet.buildings()  // A mistake further up is reported first.
     fail e
   }
@@ -65,7 +65,9 @@ type Sheet { separator: csv.Separator, text: Text = "", line: Int = 1 }
 fn Sheet.copy_from(edit self, original: Str, headings: HeadingRow) {
   var rows = csv.reader(original, @separator)
   if rows.next() { @add_row(without_repeats(headings.names), rows.line) }
-  while rows.next() { @add_row(rows.row, rows.line) }
+
+  // A cell is respelled only once it's split off, since NFC makes a semicolon of U+037E.
+  while rows.next() { @add_row(rows.row.map(cell => respelled(cell)), rows.line) }
 }
 
 // Only a blank heading may be repeated for `csv.decode`.
