@@ -266,3 +266,13 @@ test "a Greek question mark isn't a separator" {
   expect read_losses("id;region;occupancy;loss;nota\na;maule;other;100;x\u{37e}\n").buildings
     == one_loss
 }
+
+test "a row with nothing but a note is skipped, as a blank one is" {
+  expect read_losses(long_note + ";;;;" + each("", "Revisado el 3 de marzo")).buildings == one_loss
+}
+
+test "a row with anything in a column that's read isn't skipped" {
+  row = each("b,,,,,x", ",maule,,,,x", ",,other,,,x", ",,,100,,x", ",,,,100,x", ",,,,,,x", ",,,,")
+  expect losses_refusal("id,region,occupancy,loss,sum_insured,nota\n" + row) is some(refusal)
+    and refusal.ends_with("on line 2")
+}
