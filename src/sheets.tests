@@ -52,6 +52,8 @@ fn cells_of(building: Building) -> List<Text> {
 fn draw_sheet(edit rng: Rng, buildings: [Building]) -> Text {
   var rows: List<List<Text>> = [["id", "region", "occupancy", "loss", "sum_insured"]]
   rows.append(buildings.map(cells_of))
+  for _ in 0..rng.below(3) { rows.insert(1 + rng.below(rows.size), ["", "", "", "", ""]) }
+
   headings = List.filled_by(2, _ => draw_text(edit rng))
   for _ in 0..rng.below(4) {
     column = rng.below(rows[0].size + 1)
