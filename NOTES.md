@@ -4,6 +4,8 @@
 1. **Should an ignored column's heading be able to change the separator?** It can if it's unquoted and
    spells out all four needed columns. `id;region;occupancy;loss;x,id,region,occupancy,loss` is a tie,
    which goes to the comma as the ticket says. So we take rule 11 to be about the rows below it.
+2. **Should a row with text only in its ignored cells be skipped?** By rule 11 it is, as a blank row
+   is. So a building whose row has an address, and nothing yet in the five columns, gets no warning.
 
 ## Rules that must always hold
 1. What the reinsurers pay and what the insurer keeps add up to the original loss, to the peso.

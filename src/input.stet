@@ -58,16 +58,31 @@ fn check_repeats(headings: HeadingRow) {
   }
 }
 
-// A copy of the user's sheet that `csv.decode` can read. Each row stays on the line where it began,
-// so that a message names the right one.
+// A copy of the user's sheet for `csv.decode`, whose ignored cells are blank, so that they can't
+// change the answer. Each row stays on the line where it began, so that a message names the right
+// one.
 type Sheet { separator: csv.Separator, text: Text = "", line: Int = 1 }
 
 fn Sheet.copy_from(edit self, original: Str, headings: HeadingRow) {
   var rows = csv.reader(original, @separator)
   if rows.next() { @add_row(without_repeats(headings.names), rows.line) }
 
-  // A cell is respelled only once it's split off, since NFC makes a semicolon of U+037E.
-  while rows.next() { @add_row(rows.row.map(cell => respelled(cell)), rows.line) }
+  columns = csv.column_names<Building>()
+  is_read = headings.names.map(name => columns.has(name))
+  var cells = List<Text>()  // Reused from row to row, for speed. An ignored one stays blank.
+  while rows.next() {
+    cells.truncate(rows.row.size)
+    cells.grow_to(rows.row.size, "")
+    for i, cell in rows.row {
+      if is_read.get(i) != true { continue }
+
+      // A cell is respelled only once it's split off, since NFC makes a semicolon of U+037E.
+      cells[i].clear()
+      if cell.is_ascii() { cells[i].add(cell) } else { cells[i] = respelled(cell) }
+    }
+
+    @add_row(cells, rows.line)
+  }
 }
 
 // Only a blank heading may be repeated for `csv.decode`.
