@@ -190,6 +190,24 @@ test "an excluded building recovers nothing, however its id was typed" with scen
   })
 }
 
+test "a blank after an excluded building's id can't slip it past the scope" with scenarios {
+  with_example(() => {
+    sheet = "id,region,occupancy,loss\nhouse,maule,residential,200\nmill?,biobio,industrial,800\n"
+    write_file(
+      "half.json",
+      `{"contracts": [{"name": "q", "scope": {"excluded_buildings": ["mill"]}, "cover":`
+        + `{"quota_share": {"cession": 50, "placement": [{"reinsurer": "A", "share": 100}]}}}]}`,
+    )
+    write_file("plain.csv", sheet.replace("?", ""))
+    expect run_command("plain.csv half.json --format buildings")
+      == CommandResult { stdout: "id,loss,recovery,retained\nhouse,200,100,100\nmill,800,0,800\n" }
+
+    write_file("odd.csv", sheet.replace("?", each("\u{2800}", "\u{fffc}", "\u{1d159}")))
+    reason = "can't have an invisible character, or any space but the ordinary one"
+    expect run_command("odd.csv half.json") == refused(1, "odd.csv: id: {reason}, on line 3")
+  })
+}
+
 // Changes one byte of a text, or cuts the text off there.
 fn damaged(text: Str, position: u16, new_byte: u8?) -> Text {
   var bytes = copy text.bytes
