@@ -1,6 +1,6 @@
 import unicode
 import ./reinsurance/reinsurance { Name }
-import ./reinsurance/samples { chars_with }
+import ./reinsurance/samples { blank_symbols, chars_with }
 
 const header = "id,region,occupancy,loss\n"
 
@@ -184,7 +184,7 @@ test "a name is the same in both files, however its accents were stored" {
 }
 
 test "a character that can't be seen never makes a second name" {
-  for unseen in chars_with(["White_Space", "Default_Ignorable_Code_Point"]) {
+  for unseen in chars_with(["White_Space", "Default_Ignorable_Code_Point"]) + blank_symbols {
     between = if unseen.is_space() { "Los{unseen}Andes" } else { "Los {unseen}Andes" }
     for typed in ["{unseen}Los Andes", "Los Andes{unseen}", between] {
       expect names_read(typed).filter(name => name != "Los Andes") == []

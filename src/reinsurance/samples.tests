@@ -31,3 +31,6 @@ pub fn chars_with(properties: [Str]) -> List<Char> {
 
   chars
 }
+
+// These print as nothing, though Unicode calls them neither spaces nor ignorable.
+pub const blank_symbols: List<Char> = ['\u{2800}', '\u{fffc}', '\u{1d159}']
