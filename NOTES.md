@@ -72,11 +72,9 @@
 - An empty `regions`, `occupancies` or `buildings` list allows no building. A `null` there, or
   for `basis`, `event_limit`, `annual`, `retention_by_occupancy` or one of its occupancies, is the
   same as leaving it out.
-- Names are compared exactly, with their case and accents. A reinsurer may have two lines on a layer.
-- A name or an id is refused if it has a line break, a tab, a control character, an invisible
-  character or an unusual space. The command first makes each no-break space an ordinary one and
-  joins each accent to its letter (Unicode's NFC), and prints names that way. It doesn't do that for
-  a JSON `\u` escape, and neither does the library, so there both are refused.
+- A reinsurer may have two lines on a layer.
+- The command prints a name as it respelled it. It doesn't respell a JSON `\u` escape, so a no-break
+  space or a separate accent that's written that way is refused.
 - A loss or a sum insured such as `250.000` is refused, since in Chile the point marks thousands.
 - The total loss, each annual limit, and the price of all of a program's reinstatements each have to
   fit in 63 bits. So does each sum insured, but not their total.

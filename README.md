@@ -99,6 +99,18 @@ Surplus,2,mill,2000,250,1000,125,100
 There's a row wherever `layer_loss`, which is before the event limit, is above 0. `sum_insured` and
 `subject_loss` are what earlier contracts left.
 
+**A name or an id** is refused, by the command and by the library, just if it's empty, begins or ends
+with a space, isn't in Unicode's NFC, or has one of these:
+- a control character, such as a tab or a line break, or one of the private U+10FE80 to U+10FEFF;
+- any character but the ordinary space that Unicode lists as `White_Space`;
+- any that it lists as `Default_Ignorable_Code_Point`, such as a zero-width space or a soft hyphen;
+- U+2800, U+FFFC or U+1D159, which print as nothing.
+
+The command first makes each no-break space (U+00A0) an ordinary one, joins each accent to its letter
+(NFC), and trims the spaces and tabs around a sheet's cells. No list can catch every look-alike, and
+**any other difference makes another name,** be it a capital, an accent or a doubled space. So
+excluding `Casa 1` doesn't exclude `casa 1`, or a `Casa  1` with two spaces.
+
 [NOTES.md](NOTES.md) has the rounding rules, and the others that the spec leaves open.
 
 ## The library
@@ -187,11 +199,11 @@ Where the proofs stop:
 - They start at `Losses` and `Program`, and end at `Settlement`. Reading the files, the four output
   formats and the exit codes are only tested, by examples, damaged input and scripts that run the
   built command.
-- They take two names to be the same only if they're spelled the same. That an accent's encoding, or
-  a character that Unicode lists as a space or as ignorable, can't make a second name is only tested.
+- They take two names to be the same only if they're spelled the same. That an accent's encoding
+  can't make a second name, and that just the characters listed above are refused, is only tested.
   A misspelled id in a scope isn't caught, and matches no building.
 
 Checked at run time, as the input is built: amounts, lines and percentages are in range, shares add up to
 at most 100%, layers don't overlap, `used` is within the annual limit, the totals fit in 63 bits,
-names have no control or invisible characters and are in Unicode's NFC, and they aren't repeated
+names have none of the refused characters and are in Unicode's NFC, and they aren't repeated
 among buildings or among contracts.
