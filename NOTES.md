@@ -75,12 +75,10 @@
 - A reinsurer may have two lines on a layer.
 - The command prints a name as it respelled it. It doesn't respell a JSON `\u` escape, so a no-break
   space or a separate accent that's written that way is refused.
+- A heading is compared without the spaces around it, so `loss` and ` loss` are a repeat.
 - A loss or a sum insured such as `250.000` is refused, since in Chile the point marks thousands.
 - The total loss, each annual limit, and the price of all of a program's reinstatements each have to
   fit in 63 bits. So does each sum insured, but not their total.
-- In the sheet of buildings, an id gets a `'` before it if a spreadsheet would run it as a formula
-  or change it as a number, as it would `007`. So do a contract's name and an id in the sheet of
-  cessions.
 - A file that isn't UTF-8 counts as one that can't be read, so the command exits with 2.
 - In the JSON output, `retained_by_building` is in the order of the losses file, and a layer's
   `annual.premium` is the reinstatement premium for 100% of it.

@@ -26,6 +26,10 @@ A million buildings go through the example's contracts in about a second, and th
 two layers in about two. Every contract looks at every building, even if its scope names just one, so
 a thousand such contracts take about 40 seconds.
 
+In either printed sheet, an id or a contract's name gets a guarding `'` before it if a spreadsheet
+would run it as a formula or change it as a number, as it would `007`. The `'` can also fall inside
+one, after a comma or a semicolon, so `Torre A,-B` is printed as `Torre A,'-B`.
+
 Amounts are whole pesos. Percentages are numbers such as `12.5`, with up to six places.
 
 **The losses** are UTF-8 CSV, with a heading row and then one row for each building. The four needed
@@ -37,6 +41,10 @@ Any others are ignored, even if two have one heading. A repeat of one of the fiv
   `metropolitana`, `ohiggins`, `maule`, `nuble`, `biobio`, `araucania`, `los_rios`, `los_lagos`,
   `aysen`, `magallanes`.
 - Occupancies: `residential`, `commercial`, `industrial`, `agricultural`, `public`, `other`.
+
+**Check the statement's total against your own.** A damaged sheet that's still valid CSV is settled
+without a warning. A file that's cut short can lose rows or digits, two stray quotes can hide a row in
+a note, and the comma in `250,000` can be read as the start of the next column.
 
 **The contracts** are JSON, in the order that they apply, as in
 [example/contracts.json](example/contracts.json). Each has a `name`, a `cover` and an optional

@@ -78,6 +78,11 @@ test "a building's id can't shift the sheet's columns, or run as a formula" {
     == ["id,loss,recovery,retained", `"Lote 1, ""B""",7,0,7`, `"'=1+1","8","0","8"`]
 }
 
+test "the guarding mark can also fall inside an id" {
+  expect written(:buildings, `"Torre A,-B",maule,public,7`).lines()[1]
+    == `"Torre A,'-B","7","0","7"`
+}
+
 // What's written once `name` has this character added to it, or none if that's refused.
 fn written_with(format: Format, name: Str, added: Char) -> Text? {
   sheet = "id,region,occupancy,loss\n\"mill\",maule,public,1000".replace(name, "{name}{added}x")
