@@ -1,12 +1,5 @@
 # Notes
 
-## Open questions
-1. **Should an ignored column's heading be able to change the separator?** It can if it's unquoted and
-   spells out all four needed columns. `id;region;occupancy;loss;x,id,region,occupancy,loss` is a tie,
-   which goes to the comma as the ticket says. So we take rule 11 to be about the rows below it.
-2. **Should a row with text only in its ignored cells be skipped?** By rule 11 it is, as a blank row
-   is. So a building whose row has an address, and nothing yet in the five columns, gets no warning.
-
 ## Rules that must always hold
 1. What the reinsurers pay and what the insurer keeps add up to the original loss, to the peso.
 2. Nobody recovers the same peso twice: a contract bears only what earlier ones left, and no building
@@ -22,7 +15,8 @@
 9. A gross quota share that comes first in the order gives the same settlement as a net one.
 10. A gross quota share never pays more for a building than its cession of that building's original
     loss, rounded up.
-11. In a well-formed sheet, what the ignored cells hold never changes the answer.
+11. In a well-formed sheet, what the ignored cells below the heading row hold never changes the
+    answer.
 
 ## Other rules
 - A later contract may cover the part of an earlier layer that nobody underwrote. So a loss of 100 in

@@ -37,6 +37,7 @@ columns are `id`, `region`, `occupancy` and `loss`. An optional `sum_insured` is
 Any others are ignored, even if two have one heading. A repeat of one of the five is refused.
 - The heading row alone decides the separator. It's whichever of comma, semicolon, tab and `|` gives
   the most of the four needed columns, or the first of those on a tie.
+- A row with nothing in the five columns is skipped without a warning, whatever its other cells hold.
 - Regions: `arica_y_parinacota`, `tarapaca`, `antofagasta`, `atacama`, `coquimbo`, `valparaiso`,
   `metropolitana`, `ohiggins`, `maule`, `nuble`, `biobio`, `araucania`, `los_rios`, `los_lagos`,
   `aysen`, `magallanes`.
