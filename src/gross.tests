@@ -1,5 +1,6 @@
 // Whole settlements through a gross quota share, from the text of the two files.
 
+import ./reinsurance/reinsurance { Settlement }
 import ./treaties { adding, cessions, settled, shares }
 
 const house = "house,maule,residential,1000,200"
@@ -152,4 +153,39 @@ test "a net half and a gross half pay the whole loss, though each building's hal
   rows = ["a", "b", "c", "d"].map(id => "{id},maule,other,,101")
   expect shares(settled(rows, [net.replace("20", "50"), gross.replace("30", "50")]))
     == "Andes Re 202, Pacific Re 202, insurer 0"
+}
+
+// The first surplus leaves the mill a tenth of its loss, so it is short for a gross 30%.
+fn between_surpluses(quota: Str) -> Settlement {
+  first = `{"name": "S", "cover": {"surplus": {"retention": 100, "layers": [`
+    + `{"lines": 9, "placement": [{"reinsurer": "Andes Re", "share": 100}]}]}}}`
+  last = `{"name": "T", "cover": {"surplus": {"retention": 35, "layers": [`
+    + `{"lines": 1, "placement": [{"reinsurer": "Austral Re", "share": 100}]}]}}}`
+  settled(
+    ["house,maule,residential,100,60", "mill,biobio,industrial,1000,500"],
+    [first, quota, last],
+  )
+}
+
+test "between two surpluses, a gross quota share can take all that's left of a building" {
+  settlement = between_surpluses(gross)
+  expect shares(settlement) == "Andes Re 450, Pacific Re 68, Austral Re 21, insurer 21"
+  expect settlement.retained_by_building == [21, 0]
+  expect cessions(settlement) == ["S,1,mill,1000,900,500,450,450", "T,1,house,70,35,42,21,21"]
+}
+
+test "between two surpluses, a net quota share leaves the second a part of each building" {
+  settlement = between_surpluses(gross.replace("gross", "net"))
+  expect shares(settlement) == "Andes Re 450, Pacific Re 33, Austral Re 38, insurer 39"
+  expect settlement.retained_by_building == [21, 18]
+  expect cessions(settlement)
+    == ["S,1,mill,1000,900,500,450,450", "T,1,house,70,35,42,21,21", "T,1,mill,70,35,35,17,17"]
+}
+
+test "between two surpluses, a gross quota share takes nothing off a building outside its scope" {
+  settlement = between_surpluses(only_in(gross, "maule"))
+  expect shares(settlement) == "Andes Re 450, Pacific Re 18, Austral Re 38, insurer 54"
+  expect settlement.retained_by_building == [21, 33]
+  expect cessions(settlement)
+    == ["S,1,mill,1000,900,500,450,450", "T,1,house,70,35,42,21,21", "T,1,mill,100,35,50,17,17"]
 }

@@ -89,6 +89,50 @@ test "a repeat of a column that's read is named, and nothing is printed" with sc
   })
 }
 
+// Runs a sheet through no contracts, and prints its buildings.
+fn run_sheet(sheet: [u8]) -> CommandResult {
+  write_file("sheet.csv", sheet)
+  write_file("none.json", `{"contracts": []}`)
+  run_command("sheet.csv none.json --format buildings")
+}
+
+const one_loss = CommandResult { stdout: "id,loss,recovery,retained\na,100,0,100\n" }
+const uneven_row = "sheet.csv: a row has a different number of cells than the header"
+
+test "an ignored heading can win the separator for the comma, unless it's quoted" with scenarios {
+  with_example(() => {
+    expect run_sheet("id;region;occupancy;loss;x,id,region,occupancy,loss\na;maule;other;100;\n")
+      == refused(1, "{uneven_row}, on line 2")
+    expect run_sheet(
+      "id;region;occupancy;loss;\"x,id,region,occupancy,loss\"\na;maule;other;100;\n"
+    ) == one_loss
+  })
+}
+
+test "a short row is refused, even if its only cell is ignored" with scenarios {
+  with_example(() => {
+    start = "nota;id;region;occupancy;loss\nx;a;maule;other;100\n"
+    expect run_sheet(start + "x,b,maule,other,900\n") == refused(1, "{uneven_row}, on line 3")
+    expect run_sheet(start + "x;;;;\n") == one_loss
+  })
+}
+
+test "a heading with a capital is another column" with scenarios {
+  with_example(() => {
+    expect run_sheet("id,region,occupancy,loss,Loss\na,maule,other,100,5\n") == one_loss
+    reason = "loss: there's no column with this name (no field matches 'Loss'), on line 1"
+    expect run_sheet("id,region,occupancy,Loss\na,maule,other,100\n")
+      == refused(1, "sheet.csv: {reason}")
+  })
+}
+
+test "a sheet in Latin-1 can't be read, even if just an ignored cell shows it" with scenarios {
+  with_example(() => {
+    sheet = concat(["id,region,occupancy,loss,nota\na,maule,other,100,Vi", [0xf1], "a\n"])
+    expect run_sheet(sheet) == refused(2, "sheet.csv: it isn't UTF-8 text")
+  })
+}
+
 test "a missing sum insured is named in every format, and nothing is printed" with scenarios {
   with_example(() => {
     write_file("blank.csv", "id,region,occupancy,loss,sum_insured\nmill,maule,industrial,1000,\n")

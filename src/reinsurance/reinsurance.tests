@@ -125,3 +125,25 @@ test "a quota share that comes first settles alike on either basis" (seed: u64, 
 
   expect settle(losses, gross) == expected
 }
+
+// Three equal buildings, for two layers that each have 10 pesos to divide among them.
+fn on_three_buildings(cover: Cover) -> Settlement {
+  buildings = ["a", "b", "c"].map(id => Building { ..house(id, 30), sum_insured: 30 })
+  settle(Losses(buildings), Program { contracts: [Contract { name: "two layers", cover }] })
+}
+
+test "a per-risk cover is credited layer by layer, and a catastrophe cover all at once" {
+  tower = [10, 20].map(attachment => Layer { ..layer(10, attachment), event_limit: 10 })
+  (cover, kept) =
+    each((Cover.per_risk(tower), [22, 24, 24]), (Cover.catastrophe(tower), [23, 23, 24]))
+  settlement = on_three_buildings(cover)
+  expect settlement.recovery == 20 and settlement.retained_by_building == kept
+}
+
+test "a surplus is credited layer by layer, and its cessions show the same spare pesos" {
+  one_line = SurplusLayer { lines: 1, event_limit: 10, placement: placed_with("A") }
+  settlement = on_three_buildings(:surplus(Surplus { retention: 10, layers: [one_line, one_line] }))
+  expect settlement.recovery == 20 and settlement.retained_by_building == [22, 24, 24]
+  expect settlement.contracts[0].layers.map(payout => payout.cessions.map(row => row.recovery))
+    == [[4, 3, 3], [4, 3, 3]]
+}
