@@ -2,6 +2,7 @@
 
 import json { Json }
 import ./excess
+import ./exposure { Exposure, Remainder }
 import ./layers { Tower }
 import ./losses { Building }
 import ./money { Pesos, whole }
@@ -66,34 +67,25 @@ pub data Outcome {
   layers: List<Payout>,
 }
 
-// Each building's loss before any contract, which is nothing if it's out of scope.
-spec fn original_losses(scope: Scope, buildings: [Building]) -> [Int] {
-  buildings.map(building => if scope.covers(building) { Int(building.loss) } else { 0 })
-}
-
-// The payouts are what the cover's terms call for, given each building's sum insured and loss.
-pub spec fn Cover.owes(
-  self,
-  scope: Scope,
-  buildings: [Building],
-  sums: [Int],
-  losses: [Int],
-  payouts: [Payout],
-) -> Bool {
+// The payouts are what the cover's terms call for.
+pub spec fn Cover.owes(self, exposure: Exposure, payouts: [Payout]) -> Bool {
+  subject = exposure.subject_losses
   match self {
     :quota_share(terms) if terms.basis == :gross => {
-      original = original_losses(scope, buildings)
+      original = exposure.original_losses()
       payouts.size == 1
-        and terms.owes(original.sum(), terms.weights(original, losses).sum(), payouts[0])
+        and terms.owes(original.sum(), terms.weights(original, subject).sum(), payouts[0])
     }
-    :quota_share(terms) => payouts.size == 1 and terms.owes(losses.sum(), losses.sum(), payouts[0])
-    :surplus(terms) => payouts.size == terms.layers.size
-      and every k, payout in payouts { terms.owes(k, buildings, sums, losses, payout) }
+    :quota_share(terms) =>
+      payouts.size == 1 and terms.owes(subject.sum(), subject.sum(), payouts[0])
+    :surplus(terms) => payouts.size == terms.layers.size and every k, payout in payouts {
+      terms.owes(k, exposure.buildings, exposure.sums_left, subject, payout)
+    }
     :per_risk(tower) => payouts.size == tower.size and every k, layer in tower {
-      layer.owes(excess.per_risk_demand(layer, losses), payouts[k])
+      layer.owes(excess.per_risk_demand(layer, exposure.subject_losses), payouts[k])
     }
     :catastrophe(tower) => payouts.size == tower.size and every k, layer in tower {
-      layer.owes(excess.catastrophe_demand(layer, losses), payouts[k])
+      layer.owes(excess.catastrophe_demand(layer, exposure.subject_losses), payouts[k])
     }
   }
 }
@@ -113,22 +105,21 @@ pub spec fn Cover.allows(self, payouts: [Payout]) -> Bool {
 }
 
 // What the payouts recover is credited to the buildings whose losses called for it.
-pub spec fn Cover.spreads(
-  self,
-  credits: [Int],
-  scope: Scope,
-  buildings: [Building],
-  sums: [Int],
-  losses: [Int],
-  payouts: [Payout],
-) -> Bool {
+pub spec fn Cover.spreads(self, credits: [Int], exposure: Exposure, payouts: [Payout]) -> Bool {
   match self {
     :quota_share(terms) if terms.basis == :gross => {
-      is_spread_by_loss(credits, terms.weights(original_losses(scope, buildings), losses), payouts)
+      is_spread_by_loss(
+        credits,
+        terms.weights(exposure.original_losses(), exposure.subject_losses),
+        payouts,
+      )
     }
-    :quota_share(_) | :catastrophe(_) => is_spread_by_loss(credits, losses, payouts)
-    :surplus(terms) => terms.spreads(credits, buildings, sums, losses, payouts)
-    :per_risk(tower) => excess.is_spread_by_layer(credits, losses, tower, payouts)
+    :quota_share(_) | :catastrophe(_) =>
+      is_spread_by_loss(credits, exposure.subject_losses, payouts)
+    :surplus(terms) => terms.spreads(
+      credits, exposure.buildings, exposure.sums_left, exposure.subject_losses, payouts,
+    )
+    :per_risk(tower) => excess.is_spread_by_layer(credits, exposure.subject_losses, tower, payouts)
   }
 }
 
@@ -141,133 +132,97 @@ pub spec fn Cover.keeps_to_cession(self, credits: [Int], buildings: [Building]) 
   }
 }
 
-fn Cover.respond(
-  self,
-  scope: Scope,
-  buildings: [Building],
-  sums: [Int],
-  losses: [Int],
-) -> Response {
-  proved require buildings.size == sums.size == losses.size and every sum in sums { sum >= 0 }
-  proved require every i in 0..losses.size {
-    0 <= losses[i] <= original_losses(scope, buildings)[i]
-  }
-
-  proved require losses.sum() <= Int.max_value()
-  proved require buildings.sum(building => building.loss) <= Int.max_value()
+fn Cover.respond(self, exposure: Exposure) -> Response {
   proved require @full_price() <= Int.max_value()
   claim never panics
   claim result.layers.sum(payout => payout.reinstatement_premium) <= @full_price()
-  claim result.fits(losses)
-    and @owes(scope, buildings, sums, losses, result.layers)
+  claim result.fits(exposure.subject_losses)
+    and @owes(exposure, result.layers)
     and @allows(result.layers)
-  claim @spreads(result.by_building, scope, buildings, sums, losses, result.layers)
-  claim @keeps_to_cession(result.by_building, buildings)
+  claim @spreads(result.by_building, exposure, result.layers)
+  claim @keeps_to_cession(result.by_building, exposure.buildings)
   claim every payout in result.layers { payout.charges_only_for_use() }
 
   match self {
     :quota_share(terms) if terms.basis == :gross => {
-      original =
-        buildings.map(building => if scope.covers(building) { Int(building.loss) } else { 0 })
-      prove original.sum() <= buildings.sum(building => building.loss)
-      terms.respond(original, losses)
+      terms.respond(exposure.find_original_losses(), exposure.subject_losses)
     }
-    :quota_share(terms) => terms.respond(losses, losses)
-    :surplus(terms) => terms.respond(buildings, sums, losses)
-    :per_risk(tower) => excess.per_risk(tower, losses)
-    :catastrophe(tower) => excess.catastrophe(tower, losses)
+    :quota_share(terms) => terms.respond(exposure.subject_losses, exposure.subject_losses)
+    :surplus(terms) =>
+      terms.respond(exposure.buildings, exposure.sums_left, exposure.subject_losses)
+    :per_risk(tower) => excess.per_risk(tower, exposure.subject_losses)
+    :catastrophe(tower) => excess.catastrophe(tower, exposure.subject_losses)
   }
 }
 
-// Each building's loss as this contract sees it, which is nothing if it's out of scope.
-spec fn Contract.sees(self, buildings: [Building], left: [Int]) -> [Int] {
-  range_list(0, min(buildings.size, left.size))
-    .map(i => if @scope.covers(buildings[i]) { left[i] } else { 0 })
-}
-
-// Given what's left of each building's sum insured, and of its loss `before` it, this contract pays
-// all that it owes, and leaves the rest `after` it.
-pub spec fn Contract.settles(
-  self,
-  buildings: [Building],
-  sums: [Int],
-  before: [Int],
-  outcome: Outcome,
-  after: [Int],
-) -> Bool {
-  if before.size != buildings.size or after.size != buildings.size { return false }
-  losses = @sees(buildings, before)
-  credits = range_list(0, buildings.size).map(i => before[i] - after[i])
+// Given what's left `before` it, this contract pays all that it owes, and leaves the rest of each
+// building's loss `after` it.
+pub spec fn Contract.settles(self, before: Remainder, outcome: Outcome, after: Remainder) -> Bool {
+  if after.buildings != before.buildings { return false }
+  exposure = before.within(@scope)
+  credits =
+    range_list(0, before.buildings.size).map(i => before.losses_left[i] - after.losses_left[i])
   outcome.contract == @name
-    and outcome.subject_loss == losses.sum()
-    and outcome.recovery == before.sum() - after.sum()
-    and (every i in 0..buildings.size { 0 <= credits[i] <= losses[i] })
-    and @cover.owes(@scope, buildings, sums, losses, outcome.layers)
-    and @cover.spreads(credits, @scope, buildings, sums, losses, outcome.layers)
-    and @cover.keeps_to_cession(credits, buildings)
+    and outcome.subject_loss == exposure.subject_losses.sum()
+    and outcome.recovery == before.losses_left.sum() - after.losses_left.sum()
+    and (every i in 0..credits.size { 0 <= credits[i] <= exposure.subject_losses[i] })
+    and @cover.owes(exposure, outcome.layers)
+    and @cover.spreads(credits, exposure, outcome.layers)
+    and @cover.keeps_to_cession(credits, before.buildings)
 }
 
-internal fn Contract.subject_losses(self, buildings: [Building], left: [Int]) -> List<Int> {
-  proved require left.size == buildings.size
-  claim result.size == left.size
-  claim every i in 0..left.size {
-    result[i] == if @scope.covers(buildings[i]) { left[i] } else { 0 }
-  }
+// Takes what this contract pays out of the losses that are left.
+internal fn Contract.apply(self, edit remainder: Remainder) -> Outcome {
+  spec before = old remainder
+  spec buildings = before.buildings
 
-  List.filled_by(left.size, i => if @scope.covers(buildings[i]) { left[i] } else { 0 })
-}
-
-// Takes what this contract pays out of `left`, which is what remains of each building's loss.
-internal fn Contract.apply(
-  self,
-  buildings: [Building],
-  sums: [Int],
-  edit left: List<Int>,
-) -> Outcome {
-  proved require sums.size == buildings.size and every sum in sums { sum >= 0 }
-  proved require left.size == buildings.size
-  proved require every i in 0..left.size { 0 <= left[i] <= buildings[i].loss }
-  proved require buildings.sum(building => building.loss) <= Int.max_value()
-  proved require left.sum() <= Int.max_value() and @cover.full_price() <= Int.max_value()
+  proved require @cover.full_price() <= Int.max_value()
   claim never panics
   claim result.layers.sum(payout => payout.reinstatement_premium) <= @cover.full_price()
-  claim left.size == buildings.size and every i in 0..left.size { 0 <= left[i] <= (old left)[i] }
-  claim every i in 0..left.size { @scope.covers(buildings[i]) or left[i] == (old left)[i] }
-  claim left.sum() + result.recovery == (old left).sum()
+  claim remainder.buildings == buildings and remainder.sums_left == before.sums_left
+  claim every i in 0..buildings.size { remainder.losses_left[i] <= before.losses_left[i] }
+  claim every i in 0..buildings.size {
+    @scope.covers(buildings[i]) or remainder.losses_left[i] == before.losses_left[i]
+  }
+
+  claim remainder.losses_left.sum() + result.recovery == before.losses_left.sum()
   claim result.recovery == result.layers.sum(layer => layer.recovery)
-  claim result.subject_loss == @subject_losses(buildings, old left).sum()
-  claim result.subject_loss <= (old left).sum()
+  claim result.subject_loss == before.within(@scope).subject_losses.sum()
+  claim result.subject_loss <= before.losses_left.sum()
   claim if buildings.all(building => @scope.covers(building)) {
-    result.subject_loss == (old left).sum()
+    result.subject_loss == before.losses_left.sum()
   }
 
   claim result.recovery + result.layers.sum(layer => layer.unplaced) <= result.subject_loss
-  claim @cover.owes(@scope, buildings, sums, @subject_losses(buildings, old left), result.layers)
+  claim @cover.owes(before.within(@scope), result.layers)
   claim @cover.allows(result.layers)
-  claim @settles(buildings, sums, old left, result, left)
+  claim @settles(before, result, remainder)
   claim every payout in result.layers { payout.charges_only_for_use() }
 
-  losses = @subject_losses(buildings, left)
-  prove every i in 0..losses.size { 0 <= losses[i] <= left[i] }
-  prove losses.sum() <= left.sum()
-  Response { layers, by_building } = @cover.respond(@scope, buildings, sums, losses)
-  for i, recovery in by_building { left[i] -= recovery }
-  prove losses == @sees(buildings, old left)
-  prove by_building == range_list(0, buildings.size).map(i => (old left)[i] - left[i])
+  exposure = remainder.exposure(@scope)
+  subject_loss = exposure.subject_losses.sum()
+  Response { layers, by_building } = @cover.respond(exposure)
+  remainder.recover(by_building)
+  prove by_building
+    == range_list(0, buildings.size).map(i => before.losses_left[i] - remainder.losses_left[i])
 
-  Outcome { contract: @name, subject_loss: losses.sum(), recovery: by_building.sum(), layers }
+  Outcome { contract: @name, subject_loss, recovery: by_building.sum(), layers }
 }
 
-// Takes what this contract was ceded out of `sums`, which is what remains of each sum insured.
-internal fn Contract.take_off(self, buildings: [Building], edit sums: List<Int>) {
-  proved require sums.size == buildings.size and every sum in sums { sum >= 0 }
+// Takes what this contract was ceded out of the sums insured that are left.
+internal fn Contract.take_off(self, edit remainder: Remainder) {
+  spec before = old remainder
+
   claim never panics
-  claim sums.size == buildings.size and every i, building in buildings {
-    sums[i] >= 0 and sums[i] == @leaves(building, (old sums)[i])
+  claim remainder.buildings == before.buildings and remainder.losses_left == before.losses_left
+  claim every i, building in before.buildings {
+    remainder.sums_left[i] == @leaves(building, before.sums_left[i])
   }
 
+  buildings = remainder.buildings
   for i, building in buildings {
-    if @scope.covers(building) { sums[i] = @cover.sum_left(building, sums[i]) }
+    if not @scope.covers(building) { continue }
+    remainder.set_sum_left(i, @cover.sum_left(building, remainder.sums_left[i]))
   }
 }
 
@@ -348,11 +303,12 @@ internal fn Program.missing_sum_insured(self, buildings: [Building]) -> MissingS
   none
 }
 
-// What's left of each building's loss at the start, and then after each contract.
-pub spec data Trail { left: List<List<Int>> }
+// What's left at the start, and then after each contract.
+pub spec data Trail { steps: List<Remainder> }
 
 // The trail leads from the original losses to `retained`. Each contract along it is handed just
-// what the one before it left, and pays all that it owes on that.
+// what the one before it left, and pays all that it owes on that. Only a surplus reads the sums
+// insured that are left.
 pub spec fn Trail.follows(
   self,
   contracts: [Contract],
@@ -361,35 +317,29 @@ pub spec fn Trail.follows(
   retained: [Int],
 ) -> Bool {
   outcomes.size == contracts.size
-    and @left.size == contracts.size + 1
-    and @left[0] == buildings.map(building => Int(building.loss))
-    and @left[contracts.size] == retained
+    and @steps.size == contracts.size + 1
+    and (every step in @steps { step.buildings == buildings })
+    and @steps[0].losses_left == buildings.map(building => Int(building.loss))
+    and @steps[contracts.size].losses_left == retained
     and every k, contract in contracts {
-      sums = sums_after(contracts[..k], buildings)
-      contract.settles(buildings, sums, @left[k], outcomes[k], @left[k + 1])
+      contract.settles(@steps[k], outcomes[k], @steps[k + 1])
+        and if contract.cover is :surplus(_) {
+          @steps[k].sums_left == sums_after(contracts[..k], buildings)
+        }
     }
 }
 
 // A first contract is handed the original losses and sums insured. So if it's a quota share, its
 // basis changes neither what it pays nor what it leaves for later contracts.
-pub proof fn first_basis_makes_no_difference(
-  terms: QuotaShare,
-  scope: Scope,
-  buildings: [Building],
-  sums: [Int],
-  losses: [Int],
-) {
+pub proof fn first_basis_makes_no_difference(terms: QuotaShare, exposure: Exposure) {
   spec gross = Cover.quota_share(QuotaShare { ..terms, basis: :gross })
   spec net = Cover.quota_share(QuotaShare { ..terms, basis: :net })
 
-  require sums == sums_after([], buildings), losses == original_losses(scope, buildings)
-  require buildings.sum(building => building.loss) <= Int.max_value()
+  require exposure.subject_losses == exposure.original_losses()
+  require exposure.sums_left == sums_after([], exposure.buildings)
 
-  claim gross.respond(scope, buildings, sums, losses) == net.respond(scope, buildings, sums, losses)
-  claim every i, building in buildings {
-    gross.sum_left(building, sums[i]) == net.sum_left(building, sums[i])
+  claim gross.respond(exposure) == net.respond(exposure)
+  claim every i, building in exposure.buildings {
+    gross.sum_left(building, exposure.sums_left[i]) == net.sum_left(building, exposure.sums_left[i])
   }
-
-  prove every i in 0..buildings.size { 0 <= losses[i] <= buildings[i].loss }
-  prove losses.sum() <= buildings.sum(building => building.loss)
 }

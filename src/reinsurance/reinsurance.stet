@@ -5,6 +5,7 @@ import json { Json }
 import ./accounts { by_reinsurer, lines_of, payments_in, premium_to, recovery_from }
 import ./annual
 import ./contracts { Trail, sums_after }
+import ./exposure { Remainder }
 import ./layers
 import ./losses
 import ./money
@@ -190,44 +191,45 @@ pub fn settle(losses: Losses, program: Program) -> Settlement {
   if program.missing_sum_insured(losses.buildings) is some(missing) { fail missing }
 
   // Any sum insured that's still unknown is of a building that has no loss for a surplus to share.
-  var sums = losses.buildings.map(building => Int(building.sum_insured else 0))
+  var remainder = Remainder(losses), outcomes = List<Outcome>()
   last_surplus = program.contracts.find_last_where(contract => contract.cover is :surplus(_))
-  var left = losses.buildings.map(building => Int(building.loss)), outcomes = List<Outcome>()
-  spec var trail = Trail { left: [left] }
+  spec var trail = Trail { steps: [remainder] }
   for at, contract in program.contracts {
-    invariant left.sum() + outcomes.sum(outcome => outcome.recovery) == losses.total
-    invariant outcomes.size == at
+    invariant remainder.buildings == buildings and outcomes.size == at
+    invariant remainder.losses_left.sum() + outcomes.sum(outcome => outcome.recovery)
+      == losses.total
     invariant outcomes.sum(outcome => outcome.layers.sum(layer => layer.reinstatement_premium))
       <= program.contracts[..at].sum(done => done.cover.full_price())
-    invariant sums.size == buildings.size and every sum in sums { sum >= 0 }
     invariant if last_surplus is some(last) and at <= last {
-      sums == sums_after(program.contracts[..at], buildings)
+      remainder.sums_left == sums_after(program.contracts[..at], buildings)
     }
 
-    invariant trail.follows(program.contracts[..at], buildings, outcomes, left)
+    invariant trail.follows(program.contracts[..at], buildings, outcomes, remainder.losses_left)
+    invariant identical(trail.steps[at], remainder)
 
-    outcomes.push(contract.apply(losses.buildings, sums, edit left))
+    outcomes.push(contract.apply(edit remainder))
 
     // Only a surplus reads the sums insured, so a program without one doesn't wait for this.
-    if last_surplus is some(last) and at < last { contract.take_off(losses.buildings, edit sums) }
-    spec trail = Trail { left: trail.left + [left] }
+    if last_surplus is some(last) and at < last { contract.take_off(edit remainder) }
+    spec trail = Trail { steps: trail.steps + [remainder] }
   }
 
-  prove trail.follows(program.contracts, buildings, outcomes, left)
+  retained_by_building = remainder.into_losses_left()
+  prove trail.follows(program.contracts, buildings, outcomes, retained_by_building)
 
   payments = payments_in(outcomes)
-  prove every loss in left { loss >= 0 }
-  prove left.sum() >= 0
+  prove every loss in retained_by_building { loss >= 0 }
+  prove retained_by_building.sum() >= 0
   prove outcomes.sum(outcome => outcome.recovery)
     == outcomes.sum(outcome => outcome.layers.sum(layer => layer.recovery))
   prove payments.sum(payment => payment.recovery) <= losses.total
   Settlement {
     loss: losses.total,
     recovery: outcomes.sum(outcome => outcome.recovery),
-    retained: left.sum(),
+    retained: retained_by_building.sum(),
     reinstatement_premium: payments.sum(payment => payment.reinstatement_premium),
     reinsurers: by_reinsurer(payments),
     contracts: outcomes,
-    retained_by_building: left,
+    retained_by_building,
   }
 }
