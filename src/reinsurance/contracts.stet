@@ -78,9 +78,8 @@ pub spec fn Cover.owes(self, exposure: Exposure, payouts: [Payout]) -> Bool {
     }
     :quota_share(terms) =>
       payouts.size == 1 and terms.owes(subject.sum(), subject.sum(), payouts[0])
-    :surplus(terms) => payouts.size == terms.layers.size and every k, payout in payouts {
-      terms.owes(k, exposure.buildings, exposure.sums_left, subject, payout)
-    }
+    :surplus(terms) => payouts.size == terms.layers.size
+      and every k, payout in payouts { terms.owes(k, exposure, payout) }
     :per_risk(tower) => payouts.size == tower.size and every k, layer in tower {
       layer.owes(excess.per_risk_demand(layer, exposure.subject_losses), payouts[k])
     }
@@ -116,9 +115,7 @@ pub spec fn Cover.spreads(self, credits: [Int], exposure: Exposure, payouts: [Pa
     }
     :quota_share(_) | :catastrophe(_) =>
       is_spread_by_loss(credits, exposure.subject_losses, payouts)
-    :surplus(terms) => terms.spreads(
-      credits, exposure.buildings, exposure.sums_left, exposure.subject_losses, payouts,
-    )
+    :surplus(terms) => terms.spreads(credits, exposure, payouts)
     :per_risk(tower) => excess.is_spread_by_layer(credits, exposure.subject_losses, tower, payouts)
   }
 }
@@ -148,8 +145,7 @@ fn Cover.respond(self, exposure: Exposure) -> Response {
       terms.respond(exposure.find_original_losses(), exposure.subject_losses)
     }
     :quota_share(terms) => terms.respond(exposure.subject_losses, exposure.subject_losses)
-    :surplus(terms) =>
-      terms.respond(exposure.buildings, exposure.sums_left, exposure.subject_losses)
+    :surplus(terms) => terms.respond(exposure)
     :per_risk(tower) => excess.per_risk(tower, exposure.subject_losses)
     :catastrophe(tower) => excess.catastrophe(tower, exposure.subject_losses)
   }

@@ -1,6 +1,7 @@
 // A surplus treaty, which takes a different percentage of each building, set by its sum insured.
 
-import ./losses { Building, Occupancy }
+import ./exposure { Exposure }
+import ./losses { Occupancy }
 import ./money { Pesos, apportion, is_in_proportion, least_part, most_part, portion, whole }
 import ./payouts { Cession, Payout, Response }
 import ./placement { Placement, placed_part, placed_units }
@@ -56,9 +57,11 @@ spec fn loss_on(ceded: Int, sum_insured: Int, loss: Int) -> Int {
 }
 
 // Layer k's loss on each building.
-spec fn Surplus.slices(self, k: Int, buildings: [Building], sums: [Int], losses: [Int]) -> [Int] {
-  range_list(0, min(buildings.size, min(sums.size, losses.size)))
-    .map(i => loss_on(@ceded_to(k, buildings[i].occupancy, sums[i]), sums[i], losses[i]))
+spec fn Surplus.slices(self, k: Int, exposure: Exposure) -> [Int] {
+  range_list(0, exposure.buildings.size).map(i => {
+    sum = exposure.sums_left[i]
+    loss_on(@ceded_to(k, exposure.buildings[i].occupancy, sum), sum, exposure.subject_losses[i])
+  })
 }
 
 // The payout is within the event limit, is shared as it was placed, has nothing to reinstate, and
@@ -72,42 +75,29 @@ pub spec fn SurplusLayer.allows(self, payout: Payout) -> Bool {
 }
 
 // Layer k bears the total of its losses on the buildings, or its event limit if that's less.
-pub spec fn Surplus.owes(
-  self,
-  k: Int,
-  buildings: [Building],
-  sums: [Int],
-  losses: [Int],
-  payout: Payout,
-) -> Bool {
+pub spec fn Surplus.owes(self, k: Int, exposure: Exposure, payout: Payout) -> Bool {
   layer = @layers.get(k) else return false
-  demand = @slices(k, buildings, sums, losses).sum()
+  demand = @slices(k, exposure).sum()
   payout.loss == min(demand, layer.event_limit else demand)
     and layer.allows(payout)
-    and @lists(k, buildings, sums, losses, payout)
+    and @lists(k, exposure, payout)
 }
 
 // The payout has a cession for just the buildings on which layer k has a loss, in their order. None
 // of them reaches into its building's retention.
-spec fn Surplus.lists(
-  self,
-  k: Int,
-  buildings: [Building],
-  sums: [Int],
-  losses: [Int],
-  payout: Payout,
-) -> Bool {
-  slices = @slices(k, buildings, sums, losses)
+spec fn Surplus.lists(self, k: Int, exposure: Exposure, payout: Payout) -> Bool {
+  slices = @slices(k, exposure)
   listed = positions_above_zero(slices, slices.size)
   payout.cessions.size == listed.size and every j, i in listed {
     cession = payout.cessions[j]
-    cession.id == buildings[i].id
-      and cession.sum_insured == sums[i]
-      and cession.ceded == @ceded_to(k, buildings[i].occupancy, sums[i])
-      and cession.subject_loss == losses[i]
+    building = exposure.buildings[i]
+    cession.id == building.id
+      and cession.sum_insured == exposure.sums_left[i]
+      and cession.ceded == @ceded_to(k, building.occupancy, exposure.sums_left[i])
+      and cession.subject_loss == exposure.subject_losses[i]
       and cession.layer_loss == slices[i]
       and is_in_proportion(cession.recovery, payout.recovery, slices[i], slices.sum())
-      and @retention_for(buildings[i].occupancy) + cession.ceded <= cession.sum_insured
+      and @retention_for(building.occupancy) + cession.ceded <= cession.sum_insured
   }
 }
 
@@ -122,48 +112,25 @@ spec fn positions_above_zero(amounts: [Int], count: Int) -> [Int] {
 
 // Each layer's recovery goes to the buildings in proportion to its losses on them, with each part
 // rounded one way or the other.
-pub spec fn Surplus.spreads(
-  self,
-  credits: [Int],
-  buildings: [Building],
-  sums: [Int],
-  losses: [Int],
-  payouts: [Payout],
-) -> Bool {
-  credits.size == losses.size and every i in 0..losses.size {
-    @least_credit(i, buildings, sums, losses, payouts)
-      <= credits[i]
-      <= @most_credit(i, buildings, sums, losses, payouts)
+pub spec fn Surplus.spreads(self, credits: [Int], exposure: Exposure, payouts: [Payout]) -> Bool {
+  credits.size == exposure.buildings.size and every i in 0..credits.size {
+    @least_credit(i, exposure, payouts) <= credits[i] <= @most_credit(i, exposure, payouts)
   }
 }
 
-spec fn Surplus.least_credit(
-  self,
-  i: Int,
-  buildings: [Building],
-  sums: [Int],
-  losses: [Int],
-  payouts: [Payout],
-) -> Int {
+spec fn Surplus.least_credit(self, i: Int, exposure: Exposure, payouts: [Payout]) -> Int {
   at = payouts.size - 1
   if at < 0 { return 0 }
-  slices = @slices(at, buildings, sums, losses)
-  @least_credit(i, buildings, sums, losses, payouts[..at])
+  slices = @slices(at, exposure)
+  @least_credit(i, exposure, payouts[..at])
     + least_part(payouts[at].recovery, slices.get(i) else 0, slices.sum())
 }
 
-spec fn Surplus.most_credit(
-  self,
-  i: Int,
-  buildings: [Building],
-  sums: [Int],
-  losses: [Int],
-  payouts: [Payout],
-) -> Int {
+spec fn Surplus.most_credit(self, i: Int, exposure: Exposure, payouts: [Payout]) -> Int {
   at = payouts.size - 1
   if at < 0 { return 0 }
-  slices = @slices(at, buildings, sums, losses)
-  @most_credit(i, buildings, sums, losses, payouts[..at])
+  slices = @slices(at, exposure)
+  @most_credit(i, exposure, payouts[..at])
     + most_part(payouts[at].recovery, slices.get(i) else 0, slices.sum())
 }
 
@@ -188,18 +155,19 @@ fn layer_loss(loss: Pesos, ceded: Pesos, sum_insured: Pesos) -> Pesos {
   if sum_insured == 0 { 0 } else { portion(min(loss, sum_insured), ceded, sum_insured) }
 }
 
-// `sums` and `losses` are what earlier contracts left of each building's sum insured and loss.
-internal fn Surplus.respond(self, buildings: [Building], sums: [Int], losses: [Int]) -> Response {
-  proved require buildings.size == sums.size == losses.size
-  proved require every sum in sums { sum >= 0 }
-  proved require every loss in losses { loss >= 0 }
-  proved require losses.sum() <= Int.max_value()
+internal fn Surplus.respond(self, exposure: Exposure) -> Response {
+  spec buildings = exposure.buildings
+  spec sums = exposure.sums_left
+  spec losses = exposure.subject_losses
+
   claim never panics
   claim result.fits(losses) and result.layers.size == @layers.size
-  claim every k, payout in result.layers { @owes(k, buildings, sums, losses, payout) }
-  claim @spreads(result.by_building, buildings, sums, losses, result.layers)
+  claim every k, payout in result.layers { @owes(k, exposure, payout) }
+  claim @spreads(result.by_building, exposure, result.layers)
 
-  var layers = List<Payout>(), by_building = List.filled(losses.size, 0), lines_below = i128(1)
+  var layers = List<Payout>()
+  var by_building = List.filled(exposure.buildings.size, 0)
+  var lines_below = i128(1)
 
   // What the whole of the layers so far would bear for each building, with no event limits.
   spec var borne = range_list(0, losses.size).map(_ => 0)
@@ -214,8 +182,8 @@ internal fn Surplus.respond(self, buildings: [Building], sums: [Int], losses: [I
         <= loss_below(lines_below * @retention_for(buildings[i].occupancy), sums[i], losses[i])
     }
 
-    spec slices = @slices(at, buildings, sums, losses)
-    (payout, parts) = @pay(at, lines_below, buildings, sums, losses)
+    spec slices = @slices(at, exposure)
+    (payout, parts) = @pay(at, lines_below, exposure)
     prove every i in 0..losses.size {
       borne[i] + slices[i]
         <= loss_below(
@@ -270,106 +238,83 @@ proof fn reaches_higher(lines_below: Int, lines: Int, retention: Int, sum_insure
 }
 
 // Returns what layer k pays, and each building's part of that.
-fn Surplus.pay(
-  self,
-  k: Size,
-  lines_below: i128,
-  buildings: [Building],
-  sums: [Int],
-  losses: [Int],
-) -> (Payout, List<Int>) {
-  spec owed = @slices(k, buildings, sums, losses)
+fn Surplus.pay(self, k: Size, lines_below: i128, exposure: Exposure) -> (Payout, List<Int>) {
+  spec owed = @slices(k, exposure)
 
   proved require k < @layers.size and lines_below == 1 + @layers[..k].sum(lower => lower.lines)
-  proved require buildings.size == sums.size == losses.size
-  proved require every sum in sums { sum >= 0 }
-  proved require every loss in losses { loss >= 0 }
-  proved require losses.sum() <= Int.max_value()
   claim never panics
-  claim @owes(k, buildings, sums, losses, result.0)
-  claim result.1.size == losses.size and result.1.sum() == result.0.recovery
-  claim every i in 0..losses.size { 0 <= result.1[i] <= owed[i] }
-  claim every i in 0..losses.size {
+  claim @owes(k, exposure, result.0)
+  claim result.1.size == owed.size and result.1.sum() == result.0.recovery
+  claim every i in 0..owed.size { 0 <= result.1[i] <= owed[i] }
+  claim every i in 0..owed.size {
     least_part(result.0.recovery, owed[i], owed.sum())
       <= result.1[i]
       <= most_part(result.0.recovery, owed[i], owed.sum())
   }
 
   layer = @layers[k]
-  ceded = List.filled_by(losses.size, i => {
+  buildings = exposure.buildings
+  sums = exposure.sums_left
+  ceded = List.filled_by(buildings.size, i => {
     Int(layer.ceded(sums[i], @retention_for(buildings[i].occupancy), lines_below))
   })
 
-  prove every i in 0..losses.size { ceded[i] == @ceded_to(k, buildings[i].occupancy, sums[i]) }
-  prove every i in 0..losses.size {
+  prove every i in 0..buildings.size { ceded[i] == @ceded_to(k, buildings[i].occupancy, sums[i]) }
+  prove every i in 0..buildings.size {
     ceded[i] == 0 or 0 < ceded[i] <= sums[i] - @retention_for(buildings[i].occupancy)
   }
 
-  slices = List.filled_by(losses.size, i => Int(layer_loss(losses[i], ceded[i], sums[i])))
+  slices = List.filled_by(buildings.size, i => {
+    Int(layer_loss(exposure.subject_losses[i], ceded[i], sums[i]))
+  })
+
   prove slices == owed
-  prove slices.sum() <= losses.sum()
+  prove slices.sum() <= exposure.subject_losses.sum()
   demand = slices.sum()
   var payout = Payout(min(demand, layer.event_limit else demand), layer.placement)
   parts = apportion(payout.recovery, slices)
-  payout.itemize(cessions(buildings, sums, ceded, losses, slices, parts))
+  payout.itemize(Breakdown { exposure, ceded, slices, parts }.cessions())
   (payout, parts)
 }
 
-// Each list has one item for each building.
-fn cessions(
-  buildings: [Building],
-  sums: [Int],
-  ceded: [Int],
-  losses: [Int],
-  slices: [Int],
-  parts: [Int],
-) -> List<Cession> {
-  spec listed = positions_above_zero(slices, slices.size)
+// One layer's amounts for each building: the sum ceded to it, its loss, and what it pays of that.
+type Breakdown { exposure: read Exposure, ceded: [Int], slices: [Int], parts: [Int] }
+  claim @ceded.size == @slices.size == @parts.size == @exposure.buildings.size
+  claim every i in 0..@slices.size { 0 <= @parts[i] <= @slices[i] <= @ceded[i] }
 
-  proved require buildings.size
-    == sums.size
-    == ceded.size
-    == losses.size
-    == slices.size
-    == parts.size
-  proved require every i in 0..slices.size {
-    0 <= parts[i] <= slices[i] <= min(losses[i], ceded[i]) and sums[i] >= 0
+// The rows are for just those of the first `count` buildings on which the layer has a loss.
+spec fn Breakdown.is_listed(self, rows: [Cession], count: Int) -> Bool {
+  listed = positions_above_zero(@slices, count)
+  rows.size == listed.size and every j, i in listed {
+    rows[j].id == @exposure.buildings[i].id
+      and rows[j].sum_insured == @exposure.sums_left[i]
+      and rows[j].ceded == @ceded[i]
+      and rows[j].subject_loss == @exposure.subject_losses[i]
+      and rows[j].layer_loss == @slices[i]
+      and rows[j].recovery == @parts[i]
   }
+}
 
+fn Breakdown.cessions(self) -> List<Cession> {
   claim never panics
-  claim result.sum(cession => cession.layer_loss) == slices.sum()
-  claim result.sum(cession => cession.recovery) == parts.sum()
-  claim result.size == listed.size and every j, i in listed {
-    result[j].id == buildings[i].id
-      and result[j].sum_insured == sums[i]
-      and result[j].ceded == ceded[i]
-      and result[j].subject_loss == losses[i]
-      and result[j].layer_loss == slices[i]
-      and result[j].recovery == parts[i]
-  }
+  claim result.sum(cession => cession.layer_loss) == @slices.sum()
+  claim result.sum(cession => cession.recovery) == @parts.sum()
+  claim @is_listed(result, @slices.size)
 
   var rows = List<Cession>()
-  for at, slice in slices {
-    invariant rows.sum(cession => cession.layer_loss) == slices[..at].sum()
-    invariant rows.sum(cession => cession.recovery) == parts[..at].sum()
-    invariant rows.size == positions_above_zero(slices, at).size
-      and every j, i in positions_above_zero(slices, at) {
-        rows[j].id == buildings[i].id
-          and rows[j].sum_insured == sums[i]
-          and rows[j].ceded == ceded[i]
-          and rows[j].subject_loss == losses[i]
-          and rows[j].layer_loss == slices[i]
-          and rows[j].recovery == parts[i]
-      }
+  for at, slice in @slices {
+    invariant rows.sum(cession => cession.layer_loss) == @slices[..at].sum()
+    invariant rows.sum(cession => cession.recovery) == @parts[..at].sum()
+    invariant @is_listed(rows, at)
 
     if slice == 0 { continue }
     rows.push(Cession {
-      id: buildings[at].id,
-      sum_insured: sums[at],
-      ceded: ceded[at],
-      subject_loss: losses[at],
+      id: @exposure.buildings[at].id,
+      sum_insured: @exposure.sums_left[at],
+      ceded: @ceded[at],
+      subject_loss: @exposure.subject_losses[at],
       layer_loss: slice,
-      recovery: parts[at],
+      recovery: @parts[at],
     })
   }
 

@@ -1,12 +1,21 @@
+import ./exposure { Remainder }
+import ./losses { Building, Losses }
 import ./samples { house, placed_with }
+import ./scope { Scope }
 
 fn with_lines(retention: Retention, lines: [LineCount]) -> Surplus {
   layers = lines.map(count => SurplusLayer { lines: count, placement: placed_with("A") })
   Surplus { retention, layers }
 }
 
+fn Surplus.on(self, take buildings: List<Building>) -> Response {
+  (losses, everywhere) = (Losses(buildings), Scope {})
+  remainder = Remainder(losses)
+  @respond(remainder.exposure(everywhere))
+}
+
 fn Surplus.on_houses(self, sums: [Int], losses: [Int]) -> Response {
-  @respond(List.filled_by(sums.size, i => house("b{i}", losses[i])), sums, losses)
+  @on(List.filled_by(sums.size, i => Building { ..house("b{i}", losses[i]), sum_insured: sums[i] }))
 }
 
 fn Surplus.layer_losses(self, sum_insured: Int, loss: Int) -> List<Int> {
@@ -34,8 +43,8 @@ test "an occupancy's retention replaces the usual one, for that occupancy alone"
     (RetentionByOccupancy { other: 50 }, Occupancy.other),
   )
   terms = Surplus { ..with_lines(100, [4]), retention_by_occupancy: listed }
-  building = Building { ..house("a", 1000), occupancy: each(Occupancy.all) }
-  expect terms.respond([building], [1000], [1000]).by_building
+  building = Building { ..house("a", 1000), sum_insured: 1000, occupancy: each(Occupancy.all) }
+  expect terms.on([building]).by_building
     == [if building.occupancy == occupancy { 200 } else { 400 }]
 }
 
