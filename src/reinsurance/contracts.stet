@@ -5,9 +5,9 @@ import ./excess
 import ./exposure { Exposure, Remainder }
 import ./layers { Tower }
 import ./losses { Building }
-import ./money { Pesos, whole }
+import ./money { Pesos }
 import ./names { Name, repeated_name }
-import ./payouts { Payout, Response, is_spread_by_loss }
+import ./payouts { Payout, Response, is_spread_in_proportion }
 import ./quota_share { QuotaShare }
 import ./scope { Scope }
 import ./surplus { Surplus }
@@ -69,15 +69,8 @@ pub data Outcome {
 
 // The payouts are what the cover's terms call for.
 pub spec fn Cover.owes(self, exposure: Exposure, payouts: [Payout]) -> Bool {
-  subject = exposure.subject_losses
   match self {
-    :quota_share(terms) if terms.basis == :gross => {
-      original = exposure.original_losses()
-      payouts.size == 1
-        and terms.owes(original.sum(), terms.weights(original, subject).sum(), payouts[0])
-    }
-    :quota_share(terms) =>
-      payouts.size == 1 and terms.owes(subject.sum(), subject.sum(), payouts[0])
+    :quota_share(terms) => payouts.size == 1 and terms.owes(exposure, payouts[0])
     :surplus(terms) => payouts.size == terms.layers.size
       and every k, payout in payouts { terms.owes(k, exposure, payout) }
     :per_risk(tower) => payouts.size == tower.size and every k, layer in tower {
@@ -106,17 +99,10 @@ pub spec fn Cover.allows(self, payouts: [Payout]) -> Bool {
 // What the payouts recover is credited to the buildings whose losses called for it.
 pub spec fn Cover.spreads(self, credits: [Int], exposure: Exposure, payouts: [Payout]) -> Bool {
   match self {
-    :quota_share(terms) if terms.basis == :gross => {
-      is_spread_by_loss(
-        credits,
-        terms.weights(exposure.original_losses(), exposure.subject_losses),
-        payouts,
-      )
-    }
-    :quota_share(_) | :catastrophe(_) =>
-      is_spread_by_loss(credits, exposure.subject_losses, payouts)
+    :quota_share(terms) => terms.spreads(credits, exposure, payouts)
     :surplus(terms) => terms.spreads(credits, exposure, payouts)
     :per_risk(tower) => excess.is_spread_by_layer(credits, exposure.subject_losses, tower, payouts)
+    :catastrophe(_) => is_spread_in_proportion(credits, exposure.subject_losses, payouts)
   }
 }
 
@@ -124,9 +110,7 @@ pub spec fn Cover.spreads(self, credits: [Int], exposure: Exposure, payouts: [Pa
 // that building's original loss, rounded up.
 pub spec fn Cover.keeps_to_cession(self, credits: [Int], buildings: [Building]) -> Bool {
   :quota_share(terms) = self else return true
-  credits.size == buildings.size and every i, building in buildings {
-    (credits[i] - 1) * whole < building.loss * terms.cession.units
-  }
+  terms.keeps_to_cession(credits, buildings.map(building => Int(building.loss)))
 }
 
 fn Cover.respond(self, exposure: Exposure) -> Response {
@@ -141,10 +125,7 @@ fn Cover.respond(self, exposure: Exposure) -> Response {
   claim every payout in result.layers { payout.charges_only_for_use() }
 
   match self {
-    :quota_share(terms) if terms.basis == :gross => {
-      terms.respond(exposure.find_original_losses(), exposure.subject_losses)
-    }
-    :quota_share(terms) => terms.respond(exposure.subject_losses, exposure.subject_losses)
+    :quota_share(terms) => terms.respond(exposure)
     :surplus(terms) => terms.respond(exposure)
     :per_risk(tower) => excess.per_risk(tower, exposure.subject_losses)
     :catastrophe(tower) => excess.catastrophe(tower, exposure.subject_losses)
@@ -227,7 +208,7 @@ fn Cover.sum_left(self, building: Building, sum_insured: Pesos) -> Pesos {
   claim result == sum_insured - @placed_sum(building, sum_insured)
 
   match self {
-    :quota_share(terms) => terms.sum_left(building.sum_insured else 0, sum_insured)
+    :quota_share(terms) => terms.sum_left(building, sum_insured)
     :surplus(terms) => terms.sum_left(building.occupancy, sum_insured)
     :per_risk(_) | :catastrophe(_) => sum_insured
   }
@@ -236,7 +217,7 @@ fn Cover.sum_left(self, building: Building, sum_insured: Pesos) -> Pesos {
 // How much of a sum insured the cover was ceded and has placed. No event limit changes that.
 spec fn Cover.placed_sum(self, building: Building, sum_insured: Int) -> Int {
   match self {
-    :quota_share(terms) => terms.placed_sum(building.sum_insured else 0, sum_insured)
+    :quota_share(terms) => terms.placed_sum(building, sum_insured)
     :surplus(terms) => terms.placed_sum(building.occupancy, sum_insured)
     :per_risk(_) | :catastrophe(_) => 0
   }

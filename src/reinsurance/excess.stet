@@ -2,7 +2,7 @@
 
 import ./layers { Layer, Tower, top_of }
 import ./money { Pesos, apportion, least_part, most_part }
-import ./payouts { Payout, Response, is_spread_by_loss }
+import ./payouts { Payout, Response, is_spread_in_proportion }
 
 spec fn within(layer: Layer, loss: Int) -> Int { min(max(loss - layer.attachment, 0), layer.limit) }
 
@@ -117,7 +117,7 @@ internal fn catastrophe(tower: Tower, losses: [Int]) -> Response {
     layer.owes(catastrophe_demand(layer, losses), result.layers[k])
   }
 
-  claim is_spread_by_loss(result.by_building, losses, result.layers)
+  claim is_spread_in_proportion(result.by_building, losses, result.layers)
 
   total = losses.sum()
   var layers = List<Payout>()

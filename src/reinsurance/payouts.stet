@@ -94,11 +94,15 @@ internal fn Payout.itemize(edit self, take cessions: List<Cession>) { @cessions 
 // What a contract's layers pay, and which buildings they pay it for.
 internal data Response { layers: List<Payout>, by_building: List<Int> }
 
-// Each building's credit is its part of what the layers pay together, in proportion to its loss.
-internal spec fn is_spread_by_loss(credits: [Int], losses: [Int], payouts: [Payout]) -> Bool {
+// Each building's credit is its part of what the layers pay together, in proportion to its weight.
+internal spec fn is_spread_in_proportion(
+  credits: [Int],
+  weights: [Int],
+  payouts: [Payout],
+) -> Bool {
   recovery = payouts.sum(payout => payout.recovery)
-  credits.size == losses.size and every i in 0..losses.size {
-    is_in_proportion(credits[i], recovery, losses[i], losses.sum())
+  credits.size == weights.size and every i in 0..weights.size {
+    is_in_proportion(credits[i], recovery, weights[i], weights.sum())
   }
 }
 

@@ -1,7 +1,14 @@
-// A quota share, which takes a percentage of every loss.
+// A quota share, which takes a percentage of every loss. No other module looks at its basis.
+//
+// A net one takes its cession of what earlier contracts left, and a gross one of the original
+// amounts. So only a gross one can find a building *short*, with less left of its loss than that
+// cession. No peso may be recovered twice, and what one building has no room for isn't owed for
+// another. So if any building is short, the treaty pays each one's *part* at most.
 
+import ./exposure { Exposure }
+import ./losses { Building }
 import ./money { Pesos, Share, apportion, is_in_proportion, most_part, portion, portion_up, whole }
-import ./payouts { Payout, Response, is_spread_by_loss }
+import ./payouts { Payout, Response, is_spread_in_proportion }
 import ./placement { Placement, placed_units }
 
 // What the cession is a percentage of.
@@ -25,56 +32,87 @@ pub spec fn QuotaShare.allows(self, payout: Payout) -> Bool {
     and payout.cessions.is_empty()
 }
 
-// The payout is the cession of `base`, rounded down, or the event limit or `most`, if either is
-// less.
-pub spec fn QuotaShare.owes(self, base: Int, most: Int, payout: Payout) -> Bool {
-  ceded = min(base * @cession.units / whole, most)
-  payout.loss == min(ceded, @event_limit else ceded) and @allows(payout)
+// The losses that the cession is a percentage of.
+spec fn QuotaShare.base_losses(self, exposure: Exposure) -> [Int] {
+  if @basis == :gross { exposure.original_losses() } else { exposure.subject_losses }
 }
 
-// What the buildings are credited in proportion to, and the most that it bears for them together.
-// A building is short if less is `left` of its loss than the cession of its `base`. If any is, each
-// counts for that cession, rounded up, or for what's left if that's less.
-pub spec fn QuotaShare.weights(self, base: [Int], left: [Int]) -> [Int] {
-  size = min(base.size, left.size)
-  if every i in 0..size { left[i] * whole >= base[i] * @cession.units } { return base }
-  range_list(0, size).map(i => min(most_part(base[i], @cession.units, whole), left[i]))
+spec fn QuotaShare.has_short_building(self, exposure: Exposure) -> Bool {
+  @basis == :gross and any i, left in exposure.subject_losses {
+    left * whole < exposure.original_losses()[i] * @cession.units
+  }
 }
 
-// `base` is each building's loss on this contract's basis, and `losses` is what earlier contracts
-// left of it. A gross cession can be more than that, but no peso may be recovered twice, and what
-// one building has no room for isn't owed for another.
-internal fn QuotaShare.respond(self, base: [Int], losses: [Int]) -> Response {
-  proved require base.size == losses.size
-  proved require every i in 0..losses.size { base[i] >= 0 and losses[i] >= 0 }
-  proved require base.sum() <= Int.max_value() and losses.sum() <= Int.max_value()
+// A building's part is the cession of its original loss, rounded up, or what's left if that's less.
+spec fn QuotaShare.parts(self, exposure: Exposure) -> [Int] {
+  range_list(0, exposure.buildings.size).map(i => {
+    min(most_part(exposure.original_losses()[i], @cession.units, whole), exposure.subject_losses[i])
+  })
+}
+
+// It bears its cession, rounded down, up to its event limit and, if a building is short, up to the
+// total of the parts.
+pub spec fn QuotaShare.owes(self, exposure: Exposure, payout: Payout) -> Bool {
+  ceded = @base_losses(exposure).sum() * @cession.units / whole
+  due = if @has_short_building(exposure) { min(ceded, @parts(exposure).sum()) } else { ceded }
+  payout.loss == min(due, @event_limit else due) and @allows(payout)
+}
+
+// Its recovery is credited by the losses on its basis, or by the parts if a building is short.
+pub spec fn QuotaShare.spreads(
+  self,
+  credits: [Int],
+  exposure: Exposure,
+  payouts: [Payout],
+) -> Bool {
+  weights = if @has_short_building(exposure) { @parts(exposure) } else { @base_losses(exposure) }
+  is_spread_in_proportion(credits, weights, payouts)
+}
+
+// No building is credited with more than the cession of its loss, rounded up.
+pub spec fn QuotaShare.keeps_to_cession(self, credits: [Int], losses: [Int]) -> Bool {
+  credits.size == losses.size
+    and every i, loss in losses { (credits[i] - 1) * whole < loss * @cession.units }
+}
+
+internal fn QuotaShare.respond(self, exposure: Exposure) -> Response {
   claim never panics
-  claim result.fits(losses)
-  claim result.layers.size == 1
-    and @owes(base.sum(), @weights(base, losses).sum(), result.layers[0])
-  claim is_spread_by_loss(result.by_building, @weights(base, losses), result.layers)
-  claim every i in 0..base.size {
-    (result.by_building[i] - 1) * whole < base[i] * @cession.units
-  }
+  claim result.fits(exposure.subject_losses)
+  claim result.layers.size == 1 and @owes(exposure, result.layers[0])
+  claim @spreads(result.by_building, exposure, result.layers)
+  claim @keeps_to_cession(result.by_building, @base_losses(exposure))
 
-  ceded = portion(base.sum(), @cession.units, whole)
-  is_short = any i in 0..base.size { i128(losses[i]) * whole < i128(base[i]) * @cession.units }
+  left = exposure.subject_losses
+  if @basis != :gross { return @bear_cession_of(left) }
+
+  original = exposure.find_original_losses()
+  is_short = any i in 0..left.size { i128(left[i]) * whole < i128(original[i]) * @cession.units }
   if not is_short {
-    proof room_for_whole(base, losses, @cession.units)
-    response = @bear(ceded, base)
-    spec credits = response.by_building
-    prove every i in 0..base.size { (credits[i] - 1) * whole < base[i] * @cession.units } by {
-      part_of_cession(credits[i], response.layers[0].recovery, base[i], base.sum(), @cession.units)
-    }
-
-    return response
+    proof room_for_whole(original, left, @cession.units)
+    return @bear_cession_of(original)
   }
 
-  parts = List.filled_by(base.size, i => min(portion_up(base[i], @cession.units, whole), losses[i]))
-  prove every i in 0..base.size { 0 <= parts[i] <= losses[i] }
-  prove parts.sum() <= losses.sum()
-  prove parts == @weights(base, losses)
-  @bear(min(ceded, parts.sum()), parts)
+  parts =
+    List.filled_by(left.size, i => min(portion_up(original[i], @cession.units, whole), left[i]))
+  prove every i in 0..left.size { 0 <= parts[i] <= left[i] }
+  prove parts.sum() <= left.sum()
+  prove parts == @parts(exposure)
+  @bear(min(portion(original.sum(), @cession.units, whole), parts.sum()), parts)
+}
+
+// Bears its cession of these losses' total, and credits it in proportion to them.
+fn QuotaShare.bear_cession_of(self, base: [Int]) -> Response {
+  proved require every loss in base { loss >= 0 }
+  proved require base.sum() <= Int.max_value()
+  claim @keeps_to_cession(result.by_building, base)
+
+  response = @bear(portion(base.sum(), @cession.units, whole), base)
+  spec credits = response.by_building
+  prove every i in 0..base.size { (credits[i] - 1) * whole < base[i] * @cession.units } by {
+    part_of_cession(credits[i], response.layers[0].recovery, base[i], base.sum(), @cession.units)
+  }
+
+  response
 }
 
 // Bears `ceded` up to the event limit, and credits the placed part in proportion to the weights.
@@ -85,6 +123,27 @@ fn QuotaShare.bear(self, ceded: Pesos, weights: [Int]) -> Response {
   payout = Payout(min(ceded, @event_limit else ceded), @placement)
   by_building = apportion(payout.recovery, weights)
   Response { layers: [payout], by_building }
+}
+
+// How much of a building's sum insured its reinsurers take on, which is rounded down once. It can't
+// take more than earlier contracts `left`.
+pub spec fn QuotaShare.placed_sum(self, building: Building, left: Int) -> Int {
+  units = @cession.units * placed_units(@placement)
+  if @basis == :gross {
+    return min((building.sum_insured else 0) * units / (whole * whole), left)
+  }
+
+  left * units / (whole * whole)
+}
+
+// What it leaves of that sum insured, for a later surplus.
+internal fn QuotaShare.sum_left(self, building: Building, left: Pesos) -> Pesos {
+  claim never panics
+  claim result == left - @placed_sum(building, left)
+
+  base = if @basis == :gross { building.sum_insured else 0 } else { left }
+  placed = @placement.sum(line => line.share.units)
+  left - min(portion(base, @cession.units * placed, whole * whole), left)
 }
 
 // If each building has room for its cession, then together they have room for that of the whole.
@@ -102,22 +161,4 @@ proof fn part_of_cession(part: Int, amount: Int, weight: Int, total: Int, units:
   require weight >= 0 and total >= 0 and units >= 0 and amount * whole <= total * units
   require is_in_proportion(part, amount, weight, total)
   claim (part - 1) * whole < weight * units
-}
-
-// How much of a sum insured its reinsurers take on, which is rounded down once. Earlier contracts
-// left `sum_insured` of the `original`, and it can't take more than that.
-pub spec fn QuotaShare.placed_sum(self, original: Int, sum_insured: Int) -> Int {
-  units = @cession.units * placed_units(@placement)
-  if @basis == :gross { return min(original * units / (whole * whole), sum_insured) }
-  sum_insured * units / (whole * whole)
-}
-
-// What it leaves of a building's sum insured, for a later surplus.
-internal fn QuotaShare.sum_left(self, original: Pesos, sum_insured: Pesos) -> Pesos {
-  claim never panics
-  claim result == sum_insured - @placed_sum(original, sum_insured)
-
-  base = if @basis == :gross { original } else { sum_insured }
-  placed = @placement.sum(line => line.share.units)
-  sum_insured - min(portion(base, @cession.units * placed, whole * whole), sum_insured)
 }
