@@ -7,8 +7,9 @@ import ./layers { Tower }
 import ./losses { Building }
 import ./money { Pesos }
 import ./names { Name, repeated_name }
-import ./payouts { Payout, Response, is_spread_in_proportion }
+import ./payouts { Payout }
 import ./quota_share { QuotaShare }
+import ./responses { Response, is_spread_by_layer, is_spread_in_proportion }
 import ./scope { Scope }
 import ./surplus { Surplus }
 
@@ -98,10 +99,12 @@ pub spec fn Cover.allows(self, payouts: [Payout]) -> Bool {
 
 // What the payouts recover is credited to the buildings whose losses called for it.
 pub spec fn Cover.spreads(self, credits: [Int], exposure: Exposure, payouts: [Payout]) -> Bool {
-  match self {
+  credits.size == exposure.buildings.size and match self {
     :quota_share(terms) => terms.spreads(credits, exposure, payouts)
-    :surplus(terms) => terms.spreads(credits, exposure, payouts)
-    :per_risk(tower) => excess.is_spread_by_layer(credits, exposure.subject_losses, tower, payouts)
+    :surplus(terms) => is_spread_by_layer(credits, terms.slices_by_layer(exposure), payouts)
+    :per_risk(tower) => {
+      is_spread_by_layer(credits, excess.slices_by_layer(tower, exposure.subject_losses), payouts)
+    }
     :catastrophe(_) => is_spread_in_proportion(credits, exposure.subject_losses, payouts)
   }
 }

@@ -90,27 +90,3 @@ internal fn Payout.new(loss: Pesos, placement: Placement, annual: AnnualUse? = n
 }
 
 internal fn Payout.itemize(edit self, take cessions: List<Cession>) { @cessions = cessions }
-
-// What a contract's layers pay, and which buildings they pay it for.
-internal data Response { layers: List<Payout>, by_building: List<Int> }
-
-// Each building's credit is its part of what the layers pay together, in proportion to its weight.
-internal spec fn is_spread_in_proportion(
-  credits: [Int],
-  weights: [Int],
-  payouts: [Payout],
-) -> Bool {
-  recovery = payouts.sum(payout => payout.recovery)
-  credits.size == weights.size and every i in 0..weights.size {
-    is_in_proportion(credits[i], recovery, weights[i], weights.sum())
-  }
-}
-
-// The buildings are credited with just what the layers pay, and none with more than its loss. The
-// losses also have room for what the layers leave unplaced.
-internal spec fn Response.fits(self, losses: [Int]) -> Bool {
-  @by_building.sum() == @layers.sum(layer => layer.recovery)
-    and @by_building.sum() + @layers.sum(layer => layer.unplaced) <= losses.sum()
-    and @by_building.size == losses.size
-    and every i in 0..losses.size { 0 <= @by_building[i] <= losses[i] }
-}

@@ -8,8 +8,9 @@
 import ./exposure { Exposure }
 import ./losses { Building }
 import ./money { Pesos, Share, apportion, is_in_proportion, most_part, portion, portion_up, whole }
-import ./payouts { Payout, Response, is_spread_in_proportion }
+import ./payouts { Payout }
 import ./placement { Placement, placed_units }
+import ./responses { Response, is_spread_in_proportion }
 
 // What the cession is a percentage of.
 pub type Basis =

@@ -3,8 +3,9 @@
 import ./exposure { Exposure }
 import ./losses { Occupancy }
 import ./money { Pesos, apportion, is_in_proportion, least_part, most_part, portion, whole }
-import ./payouts { Cession, Payout, Response }
+import ./payouts { Cession, Payout }
 import ./placement { Placement, placed_part, placed_units }
+import ./responses { Response, is_spread_by_layer }
 
 pub type Retention = Pesos where it > 0, "must be above 0"
 pub type LineCount = Int where it > 0, "must be above 0"
@@ -64,6 +65,10 @@ spec fn Surplus.slices(self, k: Int, exposure: Exposure) -> [Int] {
   })
 }
 
+pub spec fn Surplus.slices_by_layer(self, exposure: Exposure) -> [[Int]] {
+  range_list(0, @layers.size).map(k => @slices(k, exposure))
+}
+
 // The payout is within the event limit, is shared as it was placed, has nothing to reinstate, and
 // is accounted for building by building.
 pub spec fn SurplusLayer.allows(self, payout: Payout) -> Bool {
@@ -110,30 +115,6 @@ spec fn positions_above_zero(amounts: [Int], count: Int) -> [Int] {
   if amounts[count - 1] > 0 { earlier + [count - 1] } else { earlier }
 }
 
-// Each layer's recovery goes to the buildings in proportion to its losses on them, with each part
-// rounded one way or the other.
-pub spec fn Surplus.spreads(self, credits: [Int], exposure: Exposure, payouts: [Payout]) -> Bool {
-  credits.size == exposure.buildings.size and every i in 0..credits.size {
-    @least_credit(i, exposure, payouts) <= credits[i] <= @most_credit(i, exposure, payouts)
-  }
-}
-
-spec fn Surplus.least_credit(self, i: Int, exposure: Exposure, payouts: [Payout]) -> Int {
-  at = payouts.size - 1
-  if at < 0 { return 0 }
-  slices = @slices(at, exposure)
-  @least_credit(i, exposure, payouts[..at])
-    + least_part(payouts[at].recovery, slices.get(i) else 0, slices.sum())
-}
-
-spec fn Surplus.most_credit(self, i: Int, exposure: Exposure, payouts: [Payout]) -> Int {
-  at = payouts.size - 1
-  if at < 0 { return 0 }
-  slices = @slices(at, exposure)
-  @most_credit(i, exposure, payouts[..at])
-    + most_part(payouts[at].recovery, slices.get(i) else 0, slices.sum())
-}
-
 // The part of a sum insured that's ceded to this layer. `lines_below` counts the lines of the lower
 // layers, and one for the insurer's own.
 fn SurplusLayer.ceded(self, sum_insured: Pesos, retention: Retention, lines_below: i128) -> Pesos {
@@ -156,69 +137,56 @@ fn layer_loss(loss: Pesos, ceded: Pesos, sum_insured: Pesos) -> Pesos {
 }
 
 internal fn Surplus.respond(self, exposure: Exposure) -> Response {
-  spec buildings = exposure.buildings
-  spec sums = exposure.sums_left
-  spec losses = exposure.subject_losses
-
   claim never panics
-  claim result.fits(losses) and result.layers.size == @layers.size
+  claim result.fits(exposure.subject_losses) and result.layers.size == @layers.size
   claim every k, payout in result.layers { @owes(k, exposure, payout) }
-  claim @spreads(result.by_building, exposure, result.layers)
+  claim is_spread_by_layer(result.by_building, @slices_by_layer(exposure), result.layers)
 
-  var layers = List<Payout>()
-  var by_building = List.filled(exposure.buildings.size, 0)
-  var lines_below = i128(1)
-
-  // What the whole of the layers so far would bear for each building, with no event limits.
-  spec var borne = range_list(0, losses.size).map(_ => 0)
+  var response = Response.empty(exposure.buildings.size), lines_below = i128(1)
   for at, layer in @layers {
-    invariant layers.size == at and by_building.size == losses.size and borne.size == losses.size
+    invariant response.layers.size == at and response.fits(@losses_below(lines_below, exposure))
     invariant lines_below == 1 + @layers[..at].sum(lower => lower.lines)
-    invariant by_building.sum() == layers.sum(payout => payout.recovery)
-    invariant by_building.sum() + layers.sum(payout => payout.unplaced) <= borne.sum()
-    invariant every i in 0..losses.size { 0 <= by_building[i] <= borne[i] <= losses[i] }
-    invariant every i in 0..losses.size {
-      borne[i]
-        <= loss_below(lines_below * @retention_for(buildings[i].occupancy), sums[i], losses[i])
-    }
+    invariant every k, payout in response.layers { @owes(k, exposure, payout) }
+    invariant is_spread_by_layer(response.by_building, @slices_by_layer(exposure), response.layers)
 
-    spec slices = @slices(at, exposure)
+    proof @lines_stack_up(at, lines_below, exposure)
     (payout, parts) = @pay(at, lines_below, exposure)
-    prove every i in 0..losses.size {
-      borne[i] + slices[i]
-        <= loss_below(
-          (lines_below + layer.lines) * @retention_for(buildings[i].occupancy),
-          sums[i],
-          losses[i],
-        )
-        <= losses[i]
-    } by {
-      reaches_higher(
-        lines_below,
-        layer.lines,
-        @retention_for(buildings[i].occupancy),
-        sums[i],
-        losses[i],
-      )
-    }
-
-    spec earlier = by_building
-    for i, recovery in parts {
-      invariant by_building.sum() == earlier.sum() + parts[..i].sum()
-      invariant every j in 0..losses.size {
-        by_building[j] == earlier[j] + if j < i { parts[j] } else { 0 }
-      }
-
-      by_building[i] += recovery
-    }
-
-    spec lower = borne
-    spec borne = range_list(0, losses.size).map(i => lower[i] + slices[i])
-    layers.push(payout)
+    response.add_layer(payout, parts)
     lines_below += layer.lines
   }
 
-  Response { layers, by_building }
+  response
+}
+
+// The part of each building's loss that goes with the first `lines` lines of its sum insured.
+spec fn Surplus.losses_below(self, lines: Int, exposure: Exposure) -> [Int] {
+  range_list(0, exposure.buildings.size).map(i => {
+    top = lines * @retention_for(exposure.buildings[i].occupancy)
+    loss_below(top, exposure.sums_left[i], exposure.subject_losses[i])
+  })
+}
+
+// Layer k bears none of the pesos that go with the lines below it.
+proof fn Surplus.lines_stack_up(self, k: Int, lines_below: Int, exposure: Exposure) {
+  spec lower = @losses_below(lines_below, exposure)
+  spec upper = @losses_below(lines_below + @layers[k].lines, exposure)
+  spec slices = @slices(k, exposure)
+
+  require 0 <= k < @layers.size and lines_below == 1 + @layers[..k].sum(layer => layer.lines)
+
+  claim every i in 0..slices.size {
+    lower[i] + slices[i] <= upper[i] <= exposure.subject_losses[i]
+  } by {
+    lines_stack_up_on_one(
+      lines_below,
+      @layers[k].lines,
+      @retention_for(exposure.buildings[i].occupancy),
+      exposure.sums_left[i],
+      exposure.subject_losses[i],
+    )
+  }
+
+  claim lower.sum() + slices.sum() <= upper.sum() <= exposure.subject_losses.sum()
 }
 
 // The part of a loss that goes with the first `top` pesos of the sum insured.
@@ -226,7 +194,13 @@ spec fn loss_below(top: Int, sum_insured: Int, loss: Int) -> Int {
   loss_on(min(top, sum_insured), sum_insured, loss)
 }
 
-proof fn reaches_higher(lines_below: Int, lines: Int, retention: Int, sum_insured: Int, loss: Int) {
+proof fn lines_stack_up_on_one(
+  lines_below: Int,
+  lines: Int,
+  retention: Int,
+  sum_insured: Int,
+  loss: Int,
+) {
   spec below = lines_below * retention
   spec ceded = min(max(sum_insured - below, 0), lines * retention)
 
