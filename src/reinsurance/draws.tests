@@ -2,7 +2,8 @@
 
 import random { Rng }
 import ./annual { AnnualTerms, Rate }
-import ./contracts { Contract, Cover, Program }
+import ./contracts { Contract, Program }
+import ./covers { Cover }
 import ./layers { Layer }
 import ./losses { Building, Losses, Occupancy, Region }
 import ./money { Percent, Pesos, Share, whole }

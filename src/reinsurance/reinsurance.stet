@@ -5,6 +5,7 @@ import json { Json }
 import ./accounts { by_reinsurer, lines_of, payments_in, premium_to, recovery_from }
 import ./annual
 import ./contracts { Trail, sums_after }
+import ./covers
 import ./exposure { Remainder }
 import ./layers
 import ./losses
@@ -31,7 +32,7 @@ pub type Occupancy = losses.Occupancy
 pub type Program = contracts.Program
 pub type Contract = contracts.Contract
 pub type Scope = scope.Scope
-pub type Cover = contracts.Cover
+pub type Cover = covers.Cover
 pub type QuotaShare = quota_share.QuotaShare
 pub type Basis = quota_share.Basis
 pub type Surplus = surplus.Surplus

@@ -1,5 +1,7 @@
 import ./annual { AnnualTerms, Rate }
 import ./layers { Layer }
+import ./money { Pesos }
+import ./names { Name }
 import ./samples { layer }
 
 fn priced(name: Name, premium: Pesos, reinstatements: [Rate]) -> Contract {
