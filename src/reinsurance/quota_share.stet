@@ -5,6 +5,7 @@
 // cession. No peso may be recovered twice, and what one building has no room for isn't owed for
 // another. So if any building is short, the treaty pays each one's *part* at most.
 
+import ./covers { Cover }
 import ./exposure { Exposure }
 import ./losses { Building }
 import ./money { Pesos, Share, apportion, is_in_proportion, most_part, portion, portion_up, whole }
@@ -145,6 +146,21 @@ internal fn QuotaShare.sum_left(self, building: Building, left: Pesos) -> Pesos 
   base = if @basis == :gross { building.sum_insured else 0 } else { left }
   placed = @placement.sum(line => line.share.units)
   left - min(portion(base, @cession.units * placed, whole * whole), left)
+}
+
+// A first contract is handed the original losses and sums insured. So if it's a quota share, its
+// basis changes neither what it pays nor what it leaves for later contracts.
+pub proof fn first_basis_makes_no_difference(terms: QuotaShare, exposure: Exposure) {
+  spec gross = Cover.quota_share(QuotaShare { ..terms, basis: :gross })
+  spec net = Cover.quota_share(QuotaShare { ..terms, basis: :net })
+
+  require exposure.subject_losses == exposure.original_losses()
+
+  claim gross.respond(exposure) == net.respond(exposure)
+  claim every building in exposure.buildings {
+    original = building.sum_insured else 0
+    gross.sum_left(building, original) == net.sum_left(building, original)
+  }
 }
 
 // If each building has room for its cession, then together they have room for that of the whole.

@@ -4,7 +4,7 @@
 import json { Json }
 import ./accounts { by_reinsurer, lines_of, payments_in, premium_to, recovery_from }
 import ./annual
-import ./contracts { Trail, sums_after }
+import ./contracts { sums_after }
 import ./covers
 import ./exposure { Remainder }
 import ./layers
@@ -16,6 +16,7 @@ import ./placement
 import ./quota_share
 import ./scope
 import ./surplus
+import ./trail { Trail }
 
 pub type Name = names.Name
 pub type Pesos = money.Pesos
