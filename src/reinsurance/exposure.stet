@@ -89,5 +89,9 @@ internal fn Exposure.find_original_losses(self) -> List<Int> {
   claim never panics
   claim result == @original_losses() and result.sum() <= Int.max_value()
 
-  @buildings.map(building => if @scope.covers(building) { Int(building.loss) } else { 0 })
+  original =
+    @buildings.map(building => if @scope.covers(building) { Int(building.loss) } else { 0 })
+  prove every i, building in @buildings { 0 <= original[i] <= building.loss }
+  prove original.sum() <= @buildings.sum(building => building.loss)
+  original
 }

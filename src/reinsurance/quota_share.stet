@@ -84,6 +84,9 @@ internal fn QuotaShare.respond(self, exposure: Exposure) -> Response {
   claim @spreads(result.by_building, exposure, result.layers)
   claim @keeps_to_cession(result.by_building, @base_losses(exposure))
 
+  // This is what `first_basis_makes_no_difference` rests on.
+  claim @has_short_building(exposure) or result == @bear_cession_of(@base_losses(exposure))
+
   left = exposure.subject_losses
   if @basis != :gross { return @bear_cession_of(left) }
 
@@ -161,6 +164,12 @@ pub proof fn first_basis_makes_no_difference(terms: QuotaShare, exposure: Exposu
     original = building.sum_insured else 0
     gross.sum_left(building, original) == net.sum_left(building, original)
   }
+
+  spec left = exposure.subject_losses
+  prove every loss in left { loss * whole >= loss * terms.cession.units }
+  prove not QuotaShare { ..terms, basis: :gross }.has_short_building(exposure)
+  prove QuotaShare { ..terms, basis: :gross }.bear_cession_of(left)
+    == QuotaShare { ..terms, basis: :net }.bear_cession_of(left)
 }
 
 // If each building has room for its cession, then together they have room for that of the whole.
