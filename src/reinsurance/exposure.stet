@@ -91,7 +91,6 @@ internal fn Exposure.find_original_losses(self) -> List<Int> {
 
   original =
     @buildings.map(building => if @scope.covers(building) { Int(building.loss) } else { 0 })
-  prove every i, building in @buildings { 0 <= original[i] <= building.loss }
   prove original.sum() <= @buildings.sum(building => building.loss)
   original
 }

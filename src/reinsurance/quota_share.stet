@@ -167,7 +167,6 @@ pub proof fn first_basis_makes_no_difference(terms: QuotaShare, exposure: Exposu
 
   spec left = exposure.subject_losses
   prove every loss in left { loss * whole >= loss * terms.cession.units }
-  prove not QuotaShare { ..terms, basis: :gross }.has_short_building(exposure)
   prove QuotaShare { ..terms, basis: :gross }.bear_cession_of(left)
     == QuotaShare { ..terms, basis: :net }.bear_cession_of(left)
 }

@@ -64,15 +64,7 @@ internal fn Response.add_layer(edit self, take payout: Payout, parts: [Int]) {
   claim @by_building.size == parts.size and @by_building.sum() == earlier.sum() + parts.sum()
   claim every i, part in parts { @by_building[i] == earlier[i] + part }
 
-  for i, part in parts {
-    invariant @by_building.size == parts.size
-    invariant @by_building.sum() == earlier.sum() + parts[..i].sum()
-    invariant every j in 0..parts.size {
-      @by_building[j] == earlier[j] + if j < i { parts[j] } else { 0 }
-    }
-
-    @by_building[i] += part
-  }
+  for i, part in parts { @by_building[i] += part }
 
   @layers.push(payout)
 }
