@@ -27,8 +27,11 @@ test "a contract is read with its scope" {
 
 test "terms that make no sense are refused" {
   layer = `{"attachment": 0, "limit": 10, "placement": []}`
-  expect_refused(layer.replace("10", "0"), "must be above 0")
-  expect_refused(layer.replace("10", "10.000"), "must be a whole number, without a point")
+  expect_refused(layer.replace(`"limit": 10`, `"limit": 0`), "must be above 0")
+  expect_refused(
+    layer.replace(`"limit": 10`, `"limit": 10.000`),
+    "must be a whole number, without a point",
+  )
   expect_refused(layer.replace("}", `, "event_limt": 5}`), "Did you mean event_limit?")
   expect_refused("{layer}, {layer}", "at or above the top of the one before it")
 
@@ -41,25 +44,38 @@ test "annual terms that make no sense are refused" {
   layer = `{"attachment": 0, "limit": 8, "placement": [], `
     + `"annual": {"premium": 7, "reinstatements": [200], "used": 16}}`
   largest = "{Int.max_value()}"
-  expect_refused(layer.replace("16", "17"), "more has been used than the annual limit")
-  expect_refused(layer.replace("200", "-1"), "can't be negative")
-  expect_refused(layer.replace("8", largest), "the annual limit is too large to hold")
-  expect_refused(layer.replace("7", largest), "could add up to too much to hold")
+  expect_refused(
+    layer.replace(`"used": 16`, `"used": 17`),
+    "more has been used than the annual limit",
+  )
+  expect_refused(
+    layer.replace(`"reinstatements": [200]`, `"reinstatements": [-1]`),
+    "can't be negative",
+  )
+  expect_refused(
+    layer.replace(`"limit": 8`, `"limit": ` + largest),
+    "the annual limit is too large to hold",
+  )
+  expect_refused(
+    layer.replace(`"premium": 7`, `"premium": ` + largest),
+    "could add up to too much to hold",
+  )
 }
 
 test "a surplus's terms that make no sense are refused" {
   treaty = `{"name": "S", "cover": {"surplus": {"retention": 100,`
     + `"retention_by_occupancy": {"industrial": 50}, "layers": [{"lines": 4, "placement": []}]}}}`
   expect program_refusal(treaty) is none
-  expect program_refusal(treaty.replace(each("50", `{"industrial": 50}`), "null")) is none
+  expect program_refusal(treaty.replace(`{"industrial": 50}`, each(`{"industrial": null}`, "null")))
+    is none
 
   (term, mistake, reason) = each(
-    ("100", "0", `retention": must be above 0`),
-    ("50", "0", `industrial": must be above 0`),
-    ("4", "0", `lines": must be above 0`),
-    ("4", "2.5", "must be a whole number"),
+    (`"retention": 100`, `"retention": 0`, `retention": must be above 0`),
+    (`"industrial": 50`, `"industrial": 0`, `industrial": must be above 0`),
+    (`"lines": 4`, `"lines": 0`, `lines": must be above 0`),
+    (`"lines": 4`, `"lines": 2.5`, "must be a whole number"),
     ("industrial", "industrail", "Did you mean industrial?"),
-    ("50", `50, "industrial": 60`, "appears twice"),
+    (`"industrial": 50`, `"industrial": 50, "industrial": 60`, "appears twice"),
     ("[]", `[], "annual": {"premium": 7, "reinstatements": [], "used": 0}`, "isn't allowed here"),
   )
   expect program_refusal(treaty.replace(term, mistake)) is some(text) and text.ends_with(reason)
@@ -72,10 +88,8 @@ test "two contracts can't have one name" {
 }
 
 test "a percentage has to be above 0 and at most 100, and is never rounded" {
-  quota = `{"name": "q", "cover": {"quota_share": {"cession": 50, "placement": []}}}`
-  for cession in ["0.000001", "100"] {
-    expect program_refusal(quota.replace("50", cession)) is none
-  }
+  quota = `{"name": "q", "cover": {"quota_share": {"cession": ?, "placement": []}}}`
+  for cession in ["0.000001", "100"] { expect program_refusal(quota.replace("?", cession)) is none }
 
   (cession, reason) = each(
     ("0", "must be above 0 and at most 100"),
@@ -83,12 +97,12 @@ test "a percentage has to be above 0 and at most 100, and is never rounded" {
     ("12.1234567", "must have at most 6 digits after the point"),
     (`5, "cession": 50`, "appears twice"),
   )
-  expect program_refusal(quota.replace("50", cession)) is some(text) and text.ends_with(reason)
+  expect program_refusal(quota.replace("?", cession)) is some(text) and text.ends_with(reason)
 }
 
 test "a slip that would widen the cover is refused" {
   layer = `{"attachment": 0, "limit": 8, "placement": []}`
-  expect_refused(layer.replace("0", "-1"), "can't be negative")
+  expect_refused(layer.replace(`"attachment": 0`, `"attachment": -1`), "can't be negative")
   no_used = layer.replace("}", `, "annual": {"premium": 7, "reinstatements": []}}`)
   expect_refused(no_used, `annual.used": is needed`)
 
