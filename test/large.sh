@@ -1,6 +1,7 @@
 #!/bin/sh
 # Settles a million buildings, and checks that the sheet's rows add up to the statement's totals.
 set -eu
+. "$(dirname "$0")/helpers.sh"
 
 contracts="$(dirname "$0")/../example/contracts.json"
 
@@ -16,10 +17,6 @@ awk 'BEGIN {
 
 "$PROGRAM" losses.csv "$contracts" > statement
 "$PROGRAM" losses.csv "$contracts" --format buildings > sheet.csv
-
-# The totals are below 2^53, so awk adds them exactly.
-column_total() { awk -F, -v n="$2" 'NR > 1 { sum += $n } END { printf "%.0f", sum }' "$1"; }
-stated() { tr -d , < statement | sed -n "s/^$1  *\([0-9]*\).*/\1/p"; }
 
 [ "$(wc -l < sheet.csv)" -eq 1000001 ]
 [ "$(column_total losses.csv 4)" = "$(stated Total)" ]

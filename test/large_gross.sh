@@ -2,6 +2,7 @@
 # Settles a million buildings through a gross quota share, after a per-risk contract has left a
 # third of them too little for their part. It has to pay each building's part and no more.
 set -eu
+. "$(dirname "$0")/helpers.sh"
 
 awk 'BEGIN {
   print "id,region,occupancy,loss,sum_insured"
@@ -21,10 +22,6 @@ END
 
 "$PROGRAM" losses.csv contracts.json > statement
 "$PROGRAM" losses.csv contracts.json --format buildings > sheet.csv
-
-# The totals are below 2^53, so awk adds them exactly.
-column_total() { awk -F, -v n="$2" 'NR > 1 { sum += $n } END { printf "%.0f", sum }' "$1"; }
-stated() { tr -d , < statement | sed -n "s/^$1  *\([0-9]*\).*/\1/p"; }
 
 # A part is 30% of the loss, rounded up, or the 100,000,000 that R leaves if that's less.
 parts=$(awk -F, 'NR > 1 {

@@ -2,6 +2,7 @@
 # Settles a million buildings through a quota share and a surplus, and checks that each layer's rows
 # in the sheet of cessions add up to what the statement says that it pays.
 set -eu
+. "$(dirname "$0")/helpers.sh"
 
 awk 'BEGIN {
   print "id,region,occupancy,loss,sum_insured"
@@ -30,7 +31,6 @@ END
 
 # The totals are below 2^53, so awk adds them exactly.
 layer_total() { awk -F, -v n="$1" '$2 == n { sum += $8 } END { printf "%.0f", sum }' sheet.csv; }
-stated() { tr -d , < statement | sed -n "s/^$1  *\([0-9]*\).*/\1/p"; }
 
 [ "$(grep -c '^S,1,' sheet.csv)" -eq 1000000 ]
 [ "$(stated 'Andes Re')" = 1000000000001 ]
