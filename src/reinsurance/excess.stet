@@ -18,39 +18,41 @@ internal spec fn slices_by_layer(tower: [Layer], losses: [Int]) -> [[Int]] {
   tower.map(layer => losses.map(loss => within(layer, loss)))
 }
 
-internal fn per_risk(tower: Tower, losses: [Int]) -> Response {
-  proved require every loss in losses { loss >= 0 }
-  proved require losses.sum() <= Int.max_value()
+internal fn per_risk(tower: Tower, subject_losses: [Int]) -> Response {
+  spec all_slices = slices_by_layer(tower, subject_losses)
+
+  proved require every loss in subject_losses { loss >= 0 }
+  proved require subject_losses.sum() <= Int.max_value()
   proved require tower.sum(layer => layer.full_price()) <= Int.max_value()
   claim never panics
   claim result.layers.sum(payout => payout.reinstatement_premium)
     <= tower.sum(layer => layer.full_price())
-  claim result.fits(losses) and result.layers.size == tower.size
-  claim every k, layer in tower { layer.owes(per_risk_demand(layer, losses), result.layers[k]) }
-  claim is_spread_by_layer(result.by_building, slices_by_layer(tower, losses), result.layers)
+  claim result.fits(subject_losses) and result.layers.size == tower.size
+  claim every k, layer in tower {
+    layer.owes(per_risk_demand(layer, subject_losses), result.layers[k])
+  }
 
-  var response = Response.empty(losses.size)
+  claim is_spread_by_layer(result.by_building, all_slices, result.layers)
+
+  var response = Response.empty(subject_losses.size)
   for at, layer in tower {
-    invariant response.layers.size == at and response.fits(losses_below(losses, top_of(tower, at)))
+    invariant response.layers.size == at
+      and response.fits(losses_below(subject_losses, top_of(tower, at)))
     invariant response.layers.sum(payout => payout.reinstatement_premium)
       <= tower[..at].sum(done => done.full_price())
     invariant every k in 0..at {
-      tower[k].owes(per_risk_demand(tower[k], losses), response.layers[k])
+      tower[k].owes(per_risk_demand(tower[k], subject_losses), response.layers[k])
     }
 
-    invariant is_spread_by_layer(
-      response.by_building,
-      slices_by_layer(tower, losses),
-      response.layers,
-    )
+    invariant is_spread_by_layer(response.by_building, all_slices, response.layers)
 
-    slices = losses.map(loss => Int(layer.slice(loss)))
-    prove slices == slices_by_layer(tower, losses)[at]
-    prove every i in 0..losses.size { 0 <= slices[i] <= losses[i] }
-    prove slices.sum() <= losses.sum()
+    slices = subject_losses.map(loss => Int(layer.slice(loss)))
+    prove slices == all_slices[at]
+    prove every i in 0..subject_losses.size { 0 <= slices[i] <= subject_losses[i] }
+    prove slices.sum() <= subject_losses.sum()
     payout = layer.pay(slices.sum())
-    prove slices.sum() == per_risk_demand(layer, losses)
-    proof layers_stack_up(losses, top_of(tower, at), layer)
+    prove slices.sum() == per_risk_demand(layer, subject_losses)
+    proof layers_stack_up(subject_losses, top_of(tower, at), layer)
     parts = apportion(payout.recovery, slices)
     response.add_layer(payout, parts)
   }
@@ -77,21 +79,21 @@ internal spec fn catastrophe_demand(layer: Layer, losses: [Int]) -> Int {
   within(layer, losses.sum())
 }
 
-internal fn catastrophe(tower: Tower, losses: [Int]) -> Response {
-  proved require every loss in losses { loss >= 0 }
-  proved require losses.sum() <= Int.max_value()
+internal fn catastrophe(tower: Tower, subject_losses: [Int]) -> Response {
+  proved require every loss in subject_losses { loss >= 0 }
+  proved require subject_losses.sum() <= Int.max_value()
   proved require tower.sum(layer => layer.full_price()) <= Int.max_value()
   claim never panics
   claim result.layers.sum(payout => payout.reinstatement_premium)
     <= tower.sum(layer => layer.full_price())
-  claim result.fits(losses) and result.layers.size == tower.size
+  claim result.fits(subject_losses) and result.layers.size == tower.size
   claim every k, layer in tower {
-    layer.owes(catastrophe_demand(layer, losses), result.layers[k])
+    layer.owes(catastrophe_demand(layer, subject_losses), result.layers[k])
   }
 
-  claim is_spread_in_proportion(result.by_building, losses, result.layers)
+  claim is_spread_in_proportion(result.by_building, subject_losses, result.layers)
 
-  total = losses.sum()
+  total = subject_losses.sum()
   var layers = List<Payout>()
   for at, layer in tower {
     invariant layers.size == at
@@ -106,6 +108,6 @@ internal fn catastrophe(tower: Tower, losses: [Int]) -> Response {
   // Apportioning each layer by itself could round a small building up past its loss.
   prove every payout in layers { payout.recovery >= 0 and payout.unplaced >= 0 }
   prove layers.sum(payout => payout.recovery) <= total
-  by_building = apportion(layers.sum(payout => payout.recovery), losses)
+  by_building = apportion(layers.sum(payout => payout.recovery), subject_losses)
   Response { layers, by_building }
 }

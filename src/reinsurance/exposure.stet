@@ -7,7 +7,8 @@ import ./losses { Building, Losses }
 import ./money { Pesos }
 import ./scope { Scope }
 
-// What the insurer still holds, as the contracts apply one after another.
+// What the insurer still holds, as the contracts apply one after another. Only a surplus reads
+// `sums_left`, so `settle` stops updating them at the last one.
 pub type Remainder {
   pub readonly buildings: [Building],  // As they were before any contract.
   pub readonly sums_left: List<Int>,   // Of the sums insured. One that's unknown counts as 0.

@@ -65,7 +65,7 @@ spec fn Surplus.slices(self, k: Int, exposure: Exposure) -> [Int] {
   })
 }
 
-pub spec fn Surplus.slices_by_layer(self, exposure: Exposure) -> [[Int]] {
+internal spec fn Surplus.slices_by_layer(self, exposure: Exposure) -> [[Int]] {
   range_list(0, @layers.size).map(k => @slices(k, exposure))
 }
 
