@@ -2,7 +2,7 @@
 
 import csv
 import ./reinsurance/reinsurance { Building }
-import ./spelling { add_respelled, respelled }
+import ./spelling { respell_into, respelled }
 
 // A column is read for each of Building's fields, and is needed unless it's listed as optional.
 // Any other column is ignored.
@@ -112,6 +112,6 @@ fn make_blank(edit cells: List<Text>, count: Size) {
 // A cell is respelled only once it's split off, since NFC makes a semicolon of U+037E.
 fn fill_read_cells(edit cells: List<Text>, row: [Text], is_read: [Bool]) {
   for i, cell in row {
-    if is_read.get(i) == true { add_respelled(edit cells[i], cell) }
+    if is_read.get(i) == true { respell_into(edit cells[i], cell) }
   }
 }

@@ -5,7 +5,8 @@ import unicode
 
 pub fn respelled(text: Str) -> Text { unicode.nfc(text.replace("\u{a0}", " ")) }
 
-// The same, for a sheet's many cells. Most are ASCII, which needs no work and no new Text.
-pub fn add_respelled(edit out: Text, text: Str) {
-  if text.is_ascii() { out.add(text) } else { out.add(respelled(text)) }
+// The same, for a sheet's many cells. Most are ASCII, which needs no work and no new memory.
+pub fn respell_into(edit out: Text, text: Str) {
+  out.clear()
+  if text.is_ascii() { out.add(text) } else { out = respelled(text) }
 }
