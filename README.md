@@ -1,79 +1,130 @@
 # Earthquake loss through reinsurance
 
-A Stet library that passes one earthquake's insured losses through an ordered set of reinsurance
-contracts. It itemizes what each reinsurer pays, what the insurer keeps, and the premium to restore
-the cover that was used. A small command drives it.
+An insurer buys insurance of its own, called reinsurance, so that it doesn't bear a disaster alone.
+After an earthquake in Chile, this program tells the insurer how much of the loss each reinsurer
+pays, how much the insurer keeps, and what it owes to restore the cover that it used. It's a library
+written in Stet, with a small command that drives it.
 
-## The command
+## A first example
+The command reads two files. The first, [example/first.csv](example/first.csv), lists the loss on
+each building, in whole pesos:
+```csv
+id,region,occupancy,loss
+house,maule,residential,200
+mill,biobio,industrial,800
+```
+The second, [example/first.json](example/first.json), lists the contracts in the order that they
+apply. Andes Re pays the part of each building's loss that's above 500, up to 1,000 for a building.
+Pacific Re then pays 20% of what's left.
+```json
+{"contracts": [
+  {"name": "Large losses", "cover": {"per_risk": [
+    {"attachment": 500, "limit": 1000, "placement": [{"reinsurer": "Andes Re", "share": 100}]}
+  ]}},
+  {"name": "A fifth", "cover": {"quota_share":
+    {"cession": 20, "placement": [{"reinsurer": "Pacific Re", "share": 100}]}
+  }}
+]}
+```
+Build the command, and run it from the top of this project:
 ```sh
 stet build -o tmp/quake-loss
-tmp/quake-loss example/losses.csv example/contracts.json
+tmp/quake-loss example/first.csv example/first.json
 ```
+It prints this statement:
 ```text
-Party                     Share of loss  Reinstatement premium
-Andes Re                  5,360,000,000            150,000,000
-Pacific Re                5,957,000,000            185,850,000
-Austral Re                4,948,750,000            150,000,000
-Retained by the insurer   1,929,250,001
-Total                    18,195,000,001            485,850,000
+Party                    Share of loss  Reinstatement premium
+Andes Re                           300                      0
+Pacific Re                         140                      0
+Retained by the insurer            560
+Total                            1,000                      0
+
+1. Large losses pays 300 of the 1,000 left in its scope
+   Layer 1           Loss  Premium
+     Andes Re, 100%   300        0
+     Whole layer      300
+
+2. A fifth pays 140 of the 700 left in its scope
+   Layer 1             Loss  Premium
+     Pacific Re, 100%   140        0
+     Whole layer        140
 ```
-Each contract follows, layer by layer, as in [example/statement.txt](example/statement.txt).
-`--format json` prints the settlement for another program, `--format buildings` prints a CSV of each
-building's recovery, and `--format cessions` prints one of what each surplus layer bears for each
-building. It exits with 1 for a mistake in a file, 2 for a wrong command line or a file that can't be
-read, and 3 if output was lost, even to a pipe that its reader closed.
-A million buildings go through the example's contracts in about a second, and through a surplus of
-two layers in about two. Every contract looks at every building, even if its scope names just one, so
-a thousand such contracts take about 40 seconds.
+Only the mill lost more than 500, so Andes Re pays 300. That leaves 700, of which Pacific Re pays 140,
+and the insurer keeps the other 560.
 
-In either printed sheet, an id or a contract's name gets a guarding `'` before it if a spreadsheet
-would run it as a formula or change it as a number, as it would `007`. The `'` can also fall inside
-one, after a comma or a semicolon, so `Torre A,-B` is printed as `Torre A,'-B`.
+For a larger example, [example/losses.csv](example/losses.csv) and
+[example/contracts.json](example/contracts.json) give [example/statement.txt](example/statement.txt).
 
-Amounts are whole pesos. Percentages are numbers such as `12.5`, with up to six places.
+## The words that this page uses
+- A **settlement** is the whole answer for one earthquake. A **recovery** is what reinsurers pay.
+- A contract's **scope** is the buildings that it covers, and its **cover** says how it pays.
+- A **layer** is one band of a contract's cover, such as the 1,000 pesos above the first 500. What it
+  **bears** is the loss that falls on it, within its limits.
+- A layer's **placement** says which reinsurers underwrote it. Each has a **line** there, with its
+  share. What their shares leave of 100% is **unplaced**, and stays with the insurer.
+- To **cede** is to pass something on to reinsurers, and a **cession** is what's passed on.
+- A building's **sum insured** is the amount that it's insured for.
+- A **reinstatement** restores cover that a loss has used up, and the insurer may owe a premium for it.
 
-**The losses** are UTF-8 CSV, with a heading row and then one row for each building. The four needed
-columns are `id`, `region`, `occupancy` and `loss`. An optional `sum_insured` is blank if it's unknown.
-Any others are ignored, even if two have one heading. A repeat of one of the five is refused.
-- The heading row alone decides the separator. It's whichever of comma, semicolon, tab and `|` gives
-  the most of the four needed columns, or the first of those on a tie.
+## The losses
+The losses are a sheet in UTF-8 CSV, with a heading row and then one row for each building. The four
+needed columns are `id`, `region`, `occupancy` and `loss`. A fifth, `sum_insured`, is optional, and is
+blank where it's unknown. Any others are ignored. Amounts are whole pesos.
+- The regions are `arica_y_parinacota`, `tarapaca`, `antofagasta`, `atacama`, `coquimbo`,
+  `valparaiso`, `metropolitana`, `ohiggins`, `maule`, `nuble`, `biobio`, `araucania`, `los_rios`,
+  `los_lagos`, `aysen` and `magallanes`.
+- The occupancies are `residential`, `commercial`, `industrial`, `agricultural`, `public` and `other`.
 - A row with nothing in the five columns is skipped without a warning, whatever its other cells hold.
-- Regions: `arica_y_parinacota`, `tarapaca`, `antofagasta`, `atacama`, `coquimbo`, `valparaiso`,
-  `metropolitana`, `ohiggins`, `maule`, `nuble`, `biobio`, `araucania`, `los_rios`, `los_lagos`,
-  `aysen`, `magallanes`.
-- Occupancies: `residential`, `commercial`, `industrial`, `agricultural`, `public`, `other`.
 
 **Check the statement's total against your own.** A damaged sheet that's still valid CSV is settled
 without a warning. A file that's cut short can lose rows or digits, two stray quotes can hide a row in
 a note, and the comma in `250,000` can be read as the start of the next column.
 
-**The contracts** are JSON, in the order that they apply, as in
-[example/contracts.json](example/contracts.json). Each has a `name`, a `cover` and an optional
-`scope`. A scope may list `regions`, `occupancies`, `buildings` and `excluded_buildings`, and a
-building has to pass every list that's given.
+## The contracts
+The contracts are JSON, in the order that they apply. Each has a `name`, a `cover` and an optional
+`scope`. Amounts are whole pesos, and percentages are numbers such as `12.5`, with up to six places.
 
-| Cover | It takes | Its terms |
-|-|-|-|
-| `quota_share` | A percentage of the loss | `cession`, `placement`, and an optional `event_limit` and `basis` |
-| `surplus` | A percentage for each building, set by its sum insured | See below |
-| `per_risk` | Each building's loss above a threshold | A list of layers, from the bottom up |
-| `catastrophe` | A slice of the earthquake's total | The same |
+Each contract applies to what the earlier ones left. So its recovery is **credited** to the buildings
+that it was paid for, and the next contract sees the rest of each building's loss.
 
-The layers of one contract all see the same loss, and can't overlap. A layer's amounts are for 100%
-of it, however much was placed.
+A scope may list `regions`, `occupancies`, `buildings` and `excluded_buildings`, and a building has to
+pass every list that's given. It may name a building that isn't in the losses, since an undamaged one
+may have no row. **So a misspelled id in a scope isn't caught,** and matches no building.
 
-| A per-risk or catastrophe layer's term | Meaning |
+There are four kinds of cover.
+
+| Cover | What it takes |
+|-|-|
+| `per_risk` | Each building's loss above a threshold |
+| `catastrophe` | A slice of the earthquake's total |
+| `quota_share` | A percentage of the loss |
+| `surplus` | A percentage for each building, set by its sum insured |
+
+The layers of one contract all see the same loss, and can't overlap. So on a loss of 200, a layer of
+the first 100 and one of the next 100 pay 200 as one contract, but only 100 as two.
+
+A layer's amounts are for 100% of it, however much was placed. No other layer of its contract picks up
+the unplaced part, though a later contract can. So a loss of 100 in a layer that's 60% placed,
+followed by a 100% quota share, leaves the insurer 0.
+
+### Per-risk and catastrophe covers
+Each is a list of layers, from the bottom up.
+
+| A layer's term | Meaning |
 |-|-|
 | `attachment`, `limit` | It covers up to `limit` pesos above the first `attachment` |
-| `placement` | Each `reinsurer` and its `share`. What they leave of 100% stays with the insurer |
+| `placement` | Each `reinsurer` and its `share` |
 | `event_limit` | Optional. The most that it bears for the whole earthquake |
 | `annual` | Optional. Without it, cover is restored for free, any number of times |
 | `annual.premium` | The year's premium |
 | `annual.reinstatements` | The price of each, in percent of `premium`. `[0, 100]` is one free and one at full price, so the year's cover is three times `limit` |
 | `annual.used` | What it has already borne this year. For an aftershock, copy this from the last settlement |
 
-**A quota share's `basis`** is `"net"`, the default, for a percentage of what earlier contracts left,
-or `"gross"`, for a percentage of the original losses in its scope:
+### Quota shares
+A quota share counts as one layer. It has a `cession`, which is the percentage that it takes, a
+`placement` and an optional `event_limit`. Its optional `basis` is `"net"`, the default, for a
+percentage of what earlier contracts left, or `"gross"`, for a percentage of the original losses in
+its scope:
 ```json
 {"quota_share": {"cession": 30, "basis": "gross", "placement": [{"reinsurer": "A", "share": 100}]}}
 ```
@@ -83,12 +134,17 @@ sums insured.
 
 A building in its scope is *short* if less is left of its loss than the cession of its original loss.
 If any is, each building's *part* is that cession, rounded up, or what's left of its loss if that's
-less. The treaty then bears the total of the parts, up to its cession of the whole and its event
+less. The contract then bears the total of the parts, up to its cession of the whole and its event
 limit, and its recovery is credited in proportion to the parts. So on losses of 200 and 800, after a
 per-risk layer has paid 600 of the second, the one above pays 260: 60 and 200.
 
-**A surplus** is written as in [example/surplus.json](example/surplus.json). It needs the sum insured
-of every building in its scope that has a loss, and the command exits with 1 if one is missing.
+### Surpluses
+Of each building's sum insured, a surplus leaves the insurer a fixed amount, called the *retention*,
+and cedes what's above that to its layers in turn. Each layer then bears the same part of the
+building's loss as it has of the sum insured. Whatever is beyond the last layer stays with the insurer.
+
+A surplus needs the sum insured of every building in its scope that has a loss, and the command exits
+with 1 if one is missing. [example/surplus.json](example/surplus.json) shows how one is written.
 
 | A surplus's term | Meaning |
 |-|-|
@@ -96,6 +152,9 @@ of every building in its scope that has a loss, and the command exits with 1 if 
 | `retention_by_occupancy` | Optional. It replaces `retention` for the occupancies that it lists |
 | `layers` | From the bottom up. Each takes up to `lines` times the retention, and has a `placement` and an optional `event_limit`, as above |
 
+Here `lines` is just a whole number, and has nothing to do with the lines of a placement.
+
+The sheet of cessions shows what each of its layers bears for each building:
 ```sh
 tmp/quake-loss example/surplus.csv example/surplus.json --format cessions
 ```
@@ -108,19 +167,13 @@ Surplus,2,mill,2000,250,1000,125,100
 There's a row wherever `layer_loss`, which is before the event limit, is above 0. `sum_insured` and
 `subject_loss` are what earlier contracts left.
 
-**A name or an id** is refused, by the command and by the library, just if it's empty, begins or ends
-with a space, isn't in Unicode's NFC, or has one of these:
-- a control character, such as a tab or a line break, or one of the private U+10FE80 to U+10FEFF;
-- any character but the ordinary space that Unicode lists as `White_Space`;
-- any that it lists as `Default_Ignorable_Code_Point`, such as a zero-width space or a soft hyphen;
-- U+2800, U+FFFC or U+1D159, which print as nothing.
-
-The command first makes each no-break space (U+00A0) an ordinary one, joins each accent to its letter
-(NFC), and trims the spaces and tabs around a sheet's cells. No list can catch every look-alike, and
-**any other difference makes another name,** be it a capital, an accent or a doubled space. So
-excluding `Casa 1` doesn't exclude `casa 1`, or a `Casa  1` with two spaces.
-
-[NOTES.md](NOTES.md) has the rounding rules, and the others that the spec leaves open.
+## The output
+| Option | What it prints |
+|-|-|
+| None | The statement: each party's share, and then each contract, layer by layer |
+| `--format json` | The settlement, for another program |
+| `--format buildings` | A CSV of each building's recovery |
+| `--format cessions` | A CSV of what each surplus layer bears for each building |
 
 ## The library
 Copy src/reinsurance/ into your project, and import its reinsurance.stet by its path. This is
@@ -155,11 +208,52 @@ A surplus is `:surplus(Surplus { … })`, as in [src/caller.tests](src/caller.te
 sheet of cessions are in `settlement.contracts[c].layers[k].cessions`, where the contract's name is
 `settlement.contracts[c].contract` and the layer's number is `k + 1`. The JSON leaves them out.
 
-## What's proved, and what isn't
-Proved of `settle`, for all the losses and programs that can be built:
-- It returns a settlement, unless a building in a surplus's scope has a loss and no sum insured. Then
-  it always fails, and names the first such contract and its first such building. Nothing overflows
-  or panics, as long as memory lasts.
+## The fine print
+[NOTES.md](NOTES.md) has the rounding rules, and the other rules that this page leaves out.
+
+**Exit codes.** The command exits with 1 for a mistake in a file, 2 for a wrong command line or a file
+that can't be read, and 3 if output was lost, even to a pipe that its reader closed.
+
+**Speed.** A million buildings go through example/contracts.json in about a second, and through a
+surplus of two layers in about two. Every contract looks at every building, even if its scope names
+just one, so a thousand such contracts take about 40 seconds.
+
+**The heading row** alone decides the separator of the losses. It's whichever of comma, semicolon, tab
+and `|` gives the most of the four needed columns, or the first of those on a tie. Ignored columns may
+share a heading, but a repeat of one of the five is refused.
+
+**In either printed sheet,** an id or a contract's name gets a guarding `'` before it if a spreadsheet
+would run it as a formula or change it as a number, as it would `007`. The `'` can also fall inside
+one, after a comma or a semicolon, so `Torre A,-B` is printed as `Torre A,'-B`.
+
+**A name or an id** is refused, by the command and by the library, just if it's empty, begins or ends
+with a space, isn't in Unicode's NFC, or has one of these:
+- a control character, such as a tab or a line break, or one of the private U+10FE80 to U+10FEFF;
+- any character but the ordinary space that Unicode lists as `White_Space`;
+- any that it lists as `Default_Ignorable_Code_Point`, such as a zero-width space or a soft hyphen;
+- U+2800, U+FFFC or U+1D159, which print as nothing.
+
+The command first makes each no-break space (U+00A0) an ordinary one, joins each accent to its letter
+(NFC), and trims the spaces and tabs around a sheet's cells. No list can catch every look-alike, and
+**any other difference makes another name,** be it a capital, an accent or a doubled space. So
+excluding `Casa 1` doesn't exclude `casa 1`, or a `Casa  1` with two spaces.
+
+## What's proved, and what's only tested
+The compiler proves these promises of the library's `settle`, for all the losses and contracts that
+it can be given:
+- **No peso is lost or paid twice.** What the reinsurers pay and what the insurer keeps add up to the
+  original loss, and no building recovers more than it lost.
+- **A contract pays only for buildings in its scope,** and only out of what earlier contracts left.
+- **A layer bears all that its terms call for, and never goes past its limits.**
+- **A contract never pays the unplaced part of its own layers.**
+
+Reading the two files and printing the answer are only tested. So are who gets a spare peso when an
+amount doesn't divide evenly, and the choice of a surplus's retention for each building.
+
+### All that's proved
+- `settle` returns a settlement, unless a building in a surplus's scope has a loss and no sum insured.
+  Then it always fails, and names the first such contract and its first such building. Nothing
+  overflows or panics, as long as memory lasts.
 - Recoveries plus the retained loss equal the original loss to the peso, whether they're added up by
   reinsurer, by contract, by layer or by building.
 - The contracts apply in order. Each pays only out of what the earlier ones left of the buildings in
@@ -196,7 +290,7 @@ Proved of `settle`, for all the losses and programs that can be built:
   its recovery, to the peso. Each one's recovery is within a peso of its proportion, and its other
   amounts are exact. No other kind of layer has cessions.
 
-Where the proofs stop:
+### Where the proofs stop
 - Every rule about a surplus's amounts takes the building's retention as given. Looking it up in
   `retention_by_occupancy`, or falling back on `retention`, is only tested.
 - These are only tested too, by examples and against a separate model:
@@ -205,14 +299,15 @@ Where the proofs stop:
   - the order in which the reinsurers are listed.
 
   The model is compared on every field of a settlement, for amounts of any size and up to 24 contracts.
-- They start at `Losses` and `Program`, and end at `Settlement`. Reading the files, the four output
-  formats and the exit codes are only tested, by examples, damaged input and scripts that run the
-  built command.
+- The proofs start at `Losses` and `Program`, and end at `Settlement`. Reading the files, the four
+  output formats and the exit codes are only tested, by examples, damaged input and scripts that run
+  the built command.
 - They take two names to be the same only if they're spelled the same. That an accent's encoding
   can't make a second name, and that just the characters listed above are refused, is only tested.
-  A misspelled id in a scope isn't caught, and matches no building.
 
-Checked at run time, as the input is built: amounts, lines and percentages are in range, shares add up to
-at most 100%, layers don't overlap, `used` is within the annual limit, the totals fit in 63 bits,
-names have none of the refused characters and are in Unicode's NFC, and they aren't repeated
-among buildings or among contracts.
+Some rules are checked at run time, as the input is built. Amounts, a surplus's `lines` and percentages
+must be in range, shares must add up to at most 100%, layers can't overlap, `used` must be within the
+annual limit, and the totals must fit in 63 bits. Names must have none of the refused characters and
+be in Unicode's NFC, and can't be repeated among buildings or among contracts.
+
+To run the proofs and the tests, use `stet prove --thorough` and `stet test --thorough --scripts`.

@@ -8,6 +8,9 @@ const losses_csv: Str = embed "../example/losses.csv"
 const contracts_json: Str = embed "../example/contracts.json"
 const surplus_csv: Str = embed "../example/surplus.csv"
 const surplus_json: Str = embed "../example/surplus.json"
+const first_csv: Str = embed "../example/first.csv"
+const first_json: Str = embed "../example/first.json"
+const readme: Str = embed "../README.md"
 const statement: Str = embed "../example/statement.txt"
 
 fn with_example(scene: fn()) {
@@ -17,6 +20,17 @@ fn with_example(scene: fn()) {
 
 fn refused(exit_code: u8, message: Str) -> CommandResult {
   CommandResult { exit_code, stderr: "quake-loss: {message}\n" }
+}
+
+test "README.md's first example runs as shown" with scenarios {
+  with_example(() => {
+    write_file("first.csv", first_csv)
+    write_file("first.json", first_json)
+    result = run_command("first.csv first.json")
+    expect result.exit_code == 0
+    expect readme.contains("```csv\n{first_csv}```") and readme.contains("```json\n{first_json}```")
+    expect readme.contains("```text\n{result.stdout}```")
+  })
 }
 
 test "the example's statement" with scenarios {

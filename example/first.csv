@@ -1,0 +1,3 @@
+id,region,occupancy,loss
+house,maule,residential,200
+mill,biobio,industrial,800
