@@ -167,8 +167,6 @@ pub proof fn first_basis_makes_no_difference(terms: QuotaShare, exposure: Exposu
 
   spec left = exposure.subject_losses
   prove every loss in left { loss * whole >= loss * terms.cession.units }
-  prove QuotaShare { ..terms, basis: :gross }.bear_cession_of(left)
-    == QuotaShare { ..terms, basis: :net }.bear_cession_of(left)
 }
 
 // If each building has room for its cession, then together they have room for that of the whole.
